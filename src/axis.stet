@@ -34,10 +34,17 @@ pub fn Axis.new(quantity: Quantity, points: [Point]) -> Axis {
   Axis { quantity, points: copy points }
 }
 
-test "an axis has 2 to 64 points, which increase strictly" {
-  expect Axis(:speed, [0, 65_535]).points == [0, 65_535]
-  expect Axis(:speed, [800]) fails :size
-  expect Axis(:speed, List.filled_by(65, i => Point(i))) fails :size
-  expect Axis(:load, [10, 20, 20]) fails :order
-  expect Axis(:load, [10, 30, 20]) fails :order
+// A place on an axis, which is `past` units into the segment that starts at point number `index`.
+pub data Position { index: Size, past: Point, width: Point } where 1 <= width and past <= width
+
+// Like the controller, this treats a point beyond either end of the axis as that end.
+pub fn Axis.locate(self, point: Point) -> Position {
+  claim result.index + 1 < @points.size
+  claim result.width == @points[result.index + 1] - @points[result.index]
+  claim @points[result.index] + result.past == point.clamp(@points[0], @points[@points.size - 1])
+
+  last = @points.size - 1
+  held = point.clamp(@points[0], @points[last])
+  index = @points[1..last].partition_point(inner => inner <= held)
+  Position { index, past: held - @points[index], width: @points[index + 1] - @points[index] }
 }

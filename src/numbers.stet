@@ -4,8 +4,30 @@
 // A speed or a load, in whatever unit the calibrator has chosen for its axis.
 pub type Point = Int where 0 <= it <= 65_535
 
+// What a table stores. It's a fixed-point count, such as tenths of a degree.
+pub type Cell = i32
+
 pub type Name = Text where is_name(it)
 
 fn is_name(text: Str) -> Bool {
   1 <= text.size <= 64 and text.bytes.all(c => c is 'a'..='z' | 'A'..='Z' | '0'..='9' | '_' | '-')
+}
+
+// Returns the nearest integer to a quotient. A tie goes up, as it does in a controller that adds a
+// half and shifts, so adding a constant to a table adds just that to every lookup.
+pub fn round_quotient(numerator: Int, denominator: Int) -> Int {
+  require denominator >= 1
+
+  claim (2 * result - 1) * denominator <= 2 * numerator < (2 * result + 1) * denominator
+
+  (numerator + denominator / 2).floor_div(denominator)
+}
+
+test round_quotient {
+  5, 2  => 3
+  -5, 2 => -2
+  4, 3  => 1
+  5, 3  => 2
+  -4, 3 => -1
+  -5, 3 => -2
 }

@@ -8,6 +8,7 @@ pub type Rejection =
   | overflow      // A number doesn't fit the controller.
   | order         // An axis wouldn't increase strictly.
   | size          // There are too many or too few points or values.
+  | quantity      // A speed axis was given for a load axis, or the reverse.
   | exists(Name)  // That name is taken.
   | full          // A quota, or the server's memory, is used up.
   | unsaved       // The change couldn't be saved.
@@ -21,6 +22,7 @@ pub fn Rejection.words(self) -> Text {
     :overflow => "overflow"
     :order => "order"
     :size => "size"
+    :quantity => "quantity"
     :exists(name) => "exists {name}"
     :full => "full"
     :unsaved => "unsaved"

@@ -1,0 +1,16 @@
+test "an axis has 2 to 64 points, which increase strictly" {
+  expect Axis(:speed, [0, 65_535]).points == [0, 65_535]
+  expect Axis(:speed, [800]) fails :size
+  expect Axis(:speed, List.filled_by(65, i => Point(i))) fails :size
+  expect Axis(:load, [10, 20, 20]) fails :order
+  expect Axis(:load, [10, 30, 20]) fails :order
+}
+
+test "a point is located in its segment, or at the nearer end" {
+  axis = Axis(:speed, [1000, 2000, 4000])
+  expect axis.locate(0) == Position { index: 0, past: 0, width: 1000 }
+  expect axis.locate(1999) == Position { index: 0, past: 999, width: 1000 }
+  expect axis.locate(2000) == Position { index: 1, past: 0, width: 2000 }
+  expect axis.locate(4000) == Position { index: 1, past: 2000, width: 2000 }
+  expect axis.locate(65_535) == Position { index: 1, past: 2000, width: 2000 }
+}
