@@ -11,14 +11,19 @@ fn send(connection: Str, request: Str) -> Text {
   write_bytes(connection, "{request}\n", 10s).bytes().utf8_lossy().trim_end()
 }
 
-test "an axis survives a power failure" {
+test "axes and tables survive a power failure" {
   with_server(() => {
     expect send("ann", "AXIS rpm speed 1000 2000 4000") == "OK"
-    expect send("ann", "AXIS rpm speed 1 2") == "ERR exists rpm"
+    expect send("ann", "AXIS map load 200 600") == "OK"
+    expect send("ann", "TABLE spark rpm map 100 200 300 50 120 260") == "OK"
 
     power_loss()
     start([])
-    expect send("bo", "AXES") == "LIST 1\nrpm speed 1000 2000 4000"
+    expect send("bo", "AXES") == "LIST 2\nmap load 200 600\nrpm speed 1000 2000 4000"
+    expect send("bo", "TABLES") == "LIST 1\nspark rpm map"
+    expect send("bo", "SHOW spark")
+      == "LIST 3\nspeeds 1000 2000 4000\nload 200 100 200 300\nload 600 50 120 260"
+    expect send("bo", "LOOKUP spark 3000 200") == "OK 250"
   })
 }
 

@@ -1,19 +1,34 @@
 // Parses a line into a request. README.md lists the commands.
 import ./axis { Axis, Quantity }
-import ./numbers { Name, Point }
+import ./edits { Edit }
+import ./numbers { Cell, Name, Point }
+import ./queries { Query }
 import ./rejection { Rejection }
 
-pub type Request = axes | add_axis(name: Name, axis: Axis)
+pub type Request = query(Query) | change(Edit)
 
-const commands: List<Text> = ["AXES", "AXIS"]
+const commands: List<Text> = ["AXES", "TABLES", "SHOW", "LOOKUP", "AXIS", "TABLE"]
 
 pub fn parse(line: [u8]) -> Request {
   text = line.utf8() else fail Rejection.unknown
   words = text.words().list()
   match words {
-    ["AXES"] => :axes
-    ["AXIS", name, quantity, ..] =>
+    ["AXES"] => :query(:axes)
+    ["TABLES"] => :query(:tables)
+    ["SHOW", table] => :query(:show(parse_name(table)))
+    ["LOOKUP", table, speed, load] =>
+      :query(:lookup(parse_name(table), parse_point(speed), parse_point(load)))
+    ["AXIS", name, quantity, ..] => :change(
       :add_axis(parse_name(name), Axis(parse_quantity(quantity), words[3..].map(parse_point)))
+    )
+    ["TABLE", name, speeds, loads, ..] => :change(
+      :add_table(
+        parse_name(name),
+        parse_name(speeds),
+        parse_name(loads),
+        words[4..].map(parse_cell),
+      )
+    )
     [word, ..] if commands.any(command => command == word) => fail Rejection.args
     else => fail Rejection.unknown
   }
@@ -24,6 +39,8 @@ fn parse_name(word: Str) -> Name { Name.of(word) else fail Rejection.bad }
 fn parse_quantity(word: Str) -> Quantity { Quantity.from_name(word) else fail Rejection.bad }
 
 fn parse_point(word: Str) -> Point { Point.of(parse_int(word)) else fail Rejection.overflow }
+
+fn parse_cell(word: Str) -> Cell { Cell.of(parse_int(word)) else fail Rejection.overflow }
 
 fn parse_int(word: Str) -> Int {
   if not is_digits(word.trim_prefix("-")) { fail Rejection.bad }

@@ -1,18 +1,30 @@
-// Why a request was rejected. The client gets "ERR" and the rejection's text.
+// Why a request was rejected. The client gets "ERR" and the rejection's words.
 import ./numbers { Name }
 
+// A part of a calibration.
+pub type Part = axis(Name) | table(Name)
+
 pub type Rejection =
-  | unknown       // There's no such command.
-  | args          // The command has the wrong number of arguments.
-  | bad           // An argument is malformed.
-  | overflow      // A number doesn't fit the controller.
-  | order         // An axis wouldn't increase strictly.
-  | size          // There are too many or too few points or values.
-  | quantity      // A speed axis was given for a load axis, or the reverse.
-  | exists(Name)  // That name is taken.
-  | full          // A quota, or the server's memory, is used up.
-  | unsaved       // The change couldn't be saved.
-  | uncertain     // The disk failed, and the change may or may not have been saved.
+  | unknown         // There's no such command.
+  | args            // The command has the wrong number of arguments.
+  | bad             // An argument is malformed.
+  | overflow        // A number doesn't fit the controller.
+  | order           // An axis wouldn't increase strictly.
+  | size            // There are too many or too few points or values.
+  | quantity        // A speed axis was given for a load axis, or the reverse.
+  | exists(Part)    // That name is taken.
+  | missing(Part)   // Nothing has that name.
+  | conflict(Part)  // Another commit has changed this part, or one that it depends on.
+  | full            // A quota, or the server's memory, is used up.
+  | unsaved         // The change couldn't be saved.
+  | uncertain       // The disk failed, and the change may or may not have been saved.
+
+fn Part.words(self) -> Text {
+  match self {
+    :axis(name) => "axis {name}"
+    :table(name) => "table {name}"
+  }
+}
 
 pub fn Rejection.words(self) -> Text {
   match self {
@@ -23,7 +35,9 @@ pub fn Rejection.words(self) -> Text {
     :order => "order"
     :size => "size"
     :quantity => "quantity"
-    :exists(name) => "exists {name}"
+    :exists(part) => "exists {part.words()}"
+    :missing(part) => "missing {part.words()}"
+    :conflict(part) => "conflict {part.words()}"
     :full => "full"
     :unsaved => "unsaved"
     :uncertain => "uncertain"

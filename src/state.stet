@@ -1,24 +1,48 @@
-// The saved calibration.
+// The committed calibration, which is saved with a row for each part, so that a commit writes only
+// what it changed.
 import server/saved_state
 import server/store
 import ./axis { Axis }
+import ./calibration { Calibration }
 import ./numbers { Name }
-import ./rejection { Rejection }
+import ./table { Table }
 
-const max_axes = 1_000
-
-pub type State { pub readonly axes: store.Table<Name, Axis> = store.Table() }
+pub type State {
+  axes: store.Table<Name, Axis> = store.Table(),
+  tables: store.Table<Name, Frozen<Table>> = store.Table(),
+}
 
 pub State is store.Tables
 
 pub const database = saved_state.Database<State>.new()
 
 pub State is saved_state.Stored {
-  fn rules(_before: State, _after: State, edit _tx: saved_state.Tx) {}
+  // This runs after every change, and nothing is saved if a rule is broken.
+  fn rules(_before: State, after: State, edit tx: saved_state.Tx) {
+    tx.guard_rule("the saved parts agree with each other", after.assemble() is not none)
+  }
 }
 
-pub fn State.add_axis(edit self, name: Name, take axis: Axis) {
-  if @axes.has(name) { fail Rejection.exists(name) }
-  if @axes.size() >= max_axes { fail Rejection.full }
-  @axes.insert(name, axis)
+fn State.assemble(self) -> Calibration? {
+  Calibration(@axes.all().to_map(), @tables.all().to_map()) catch _ { return none }
+}
+
+pub fn State.calibration(self) -> Calibration {
+  @assemble() else panic("the store's rule keeps the saved parts in agreement")
+}
+
+pub fn State.save(edit self, next: Calibration) {
+  current = @calibration()
+  save_changes(edit @axes, current.axes, next.axes)
+  save_changes(edit @tables, current.tables, next.tables)
+}
+
+fn save_changes<K: store.SavedKey + Key, V: Copy + Owned + Equal>(
+  edit rows: store.Table<K, V>,
+  current: Map<K, V>,
+  next: Map<K, V>,
+) {
+  for key, value in next {
+    if current.get(key) != value { rows.put(key, value) }
+  }
 }

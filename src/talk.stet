@@ -3,7 +3,9 @@ import error
 import net
 import server/listener
 import server/rules
+import ./edits
 import ./protocol
+import ./queries
 import ./rejection { Rejection }
 import ./state { database }
 
@@ -42,24 +44,15 @@ pub fn send_goodbye(socket: net.Conn, reason: listener.EndReason) {
 
 fn respond(line: [u8]) -> Text {
   match protocol.parse(line) {
-    :axes => {
-      var reply = "LIST {database.state().axes.size()}"
-      for name, axis in database.state().axes.all().to_map() {
-        reply.add("\n{name} {axis.quantity.name} {axis.points.map(point => "{point}").join(" ")}")
-      }
-
+    :query(query) => queries.run(database.state().calibration(), query)
+    :change(command) => database.change(rules.no_caller(), (state, _) => {
+      var draft = state.calibration()
+      reply = edits.apply(edit draft, command)
+      state.save(draft)
       reply
-    }
-    :add_axis(name, axis) => {
-      database.change(
-        rules.no_caller(),
-        (state, _) => state.add_axis(name, axis),
-      ) catch error.Error(failure) {
-        Log.line("can't save a change: {failure}")
-        fail if failure.had_no_effect() { Rejection.unsaved } else { Rejection.uncertain }
-      }
-
-      "OK"
+    }) catch error.Error(failure) {
+      Log.line("can't save a change: {failure}")
+      fail if failure.had_no_effect() { Rejection.unsaved } else { Rejection.uncertain }
     }
   }
 }

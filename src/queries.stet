@@ -1,0 +1,42 @@
+// The commands that only read a calibration.
+import ./calibration { Calibration }
+import ./numbers { Name, Point }
+import ./table { Table }
+
+pub type Query = axes | tables | show(table: Name) | lookup(table: Name, speed: Point, load: Point)
+
+// Returns the reply.
+pub fn run(calibration: Calibration, query: Query) -> Text {
+  match query {
+    :axes => listing(
+      calibration.axes
+        .map((name, axis) => { "{name} {axis.quantity.name} {spaced(axis.points)}" })
+        .sorted()
+    )
+    :tables => listing(
+      calibration.tables
+        .map((name, table) => { "{name} {table.speed_axis} {table.load_axis}" })
+        .sorted()
+    )
+    :show(name) => listing(describe(calibration.table(name)))
+    :lookup(name, speed, load) => "OK {calibration.table(name).grid.lookup(speed, load)}"
+  }
+}
+
+// A reply of several lines begins with their number.
+pub fn listing(lines: [Text]) -> Text {
+  var reply = "LIST {lines.size}"
+  for line in lines { reply.add("\n{line}") }
+  reply
+}
+
+fn describe(table: Table) -> List<Text> {
+  var lines: List<Text> = ["speeds {spaced(table.grid.speeds.points)}"]
+  for row, load in table.grid.loads.points {
+    lines.push("load {load} {spaced(table.grid.rows[row])}")
+  }
+
+  lines
+}
+
+fn spaced<T: Shown>(numbers: [T]) -> Text { numbers.map(number => "{number}").join(" ") }
