@@ -28,6 +28,8 @@ pub fn Calibration.new(
   take axes: Map<Name, Axis>,
   take tables: Map<Name, Frozen<Table>>,
 ) -> Calibration {
+  claim if succeeds { identical(result.axes, axes) and identical(result.tables, tables) }
+
   if axes.size > max_axes or tables.size > max_tables { fail Rejection.full }
   for name, table in tables {
     if not is_on_axes(table, axes) { fail Rejection.conflict(:table(name)) }

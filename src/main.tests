@@ -1,5 +1,8 @@
 // These tests run the real main on a simulated network, disk and clock.
-import server/scenarios { checkpoint, power_loss, send_sigterm, start, write_bytes }
+import tasks
+import server/scenarios {
+  checkpoint, close, set_disk_fault, power_loss, send_sigterm, start, write_bytes,
+}
 
 with scenarios
 
@@ -11,25 +14,96 @@ fn send(connection: Str, request: Str) -> Text {
   write_bytes(connection, "{request}\n", 10s).bytes().utf8_lossy().trim_end()
 }
 
-test "axes and tables survive a power failure" {
+fn send_all(connection: Str, requests: [Str]) {
+  for request in requests { expect send(connection, request).starts_with("OK") }
+}
+
+// Commits three tables, of which spark and knock share both axes, and fuel shares just the loads.
+fn set_up() {
+  send_all("owner", [
+    "BEGIN",
+    "AXIS rpm speed 1000 2000 4000",
+    "AXIS coarse speed 1000 5000",
+    "AXIS map load 200 600",
+    "TABLE spark rpm map 100 200 300 50 120 260",
+    "TABLE knock rpm map 320",
+    "TABLE fuel coarse map 10 20 30 40",
+  ])
+  expect send("owner", "COMMIT") == "OK 1"
+}
+
+test "a commit survives a power failure, and an open session doesn't" {
   with_server(() => {
-    expect send("ann", "AXIS rpm speed 1000 2000 4000") == "OK"
-    expect send("ann", "AXIS map load 200 600") == "OK"
-    expect send("ann", "TABLE spark rpm map 100 200 300 50 120 260") == "OK"
+    set_up()
+    send_all("ann", ["BEGIN", "TABLE boost rpm map 0"])
 
     power_loss()
     start([])
-    expect send("bo", "AXES") == "LIST 2\nmap load 200 600\nrpm speed 1000 2000 4000"
-    expect send("bo", "TABLES") == "LIST 1\nspark rpm map"
+    expect send("bo", "AXES")
+      == "LIST 3\ncoarse speed 1000 5000\nmap load 200 600\nrpm speed 1000 2000 4000"
+    expect send("bo", "TABLES") == "LIST 3\nfuel coarse map\nknock rpm map\nspark rpm map"
     expect send("bo", "SHOW spark")
       == "LIST 3\nspeeds 1000 2000 4000\nload 200 100 200 300\nload 600 50 120 260"
     expect send("bo", "LOOKUP spark 3000 200") == "OK 250"
   })
 }
 
+test "a session sees the version that it began from and its own edits, and others see neither" {
+  with_server(() => {
+    set_up()
+    expect send("ann", "BEGIN") == "OK 1"
+    send_all("ann", ["TABLE boost rpm map 7"])
+    expect send("bo", "LOOKUP boost 0 0") == "ERR missing table boost"
+    send_all("bo", ["BEGIN", "TABLE idle rpm map 8", "COMMIT"])
+    expect send("ann", "LOOKUP boost 0 0") == "OK 7"
+    expect send("ann", "LOOKUP idle 0 0") == "ERR missing table idle"
+
+    expect send("ann", "COMMIT") == "OK 3"
+    expect send("ann", "LOOKUP idle 0 0") == "OK 8"
+    expect send("bo", "LOOKUP boost 0 0") == "OK 7"
+  })
+}
+
+test "edits need a session, which a typo doesn't end, but an abort or a hang-up does" {
+  with_server(() => {
+    expect send("ann", each("AXIS rpm speed 1 2", "COMMIT", "ABORT")) == "ERR no_session"
+    send_all("ann", ["BEGIN", "AXIS rpm speed 1 2"])
+    expect send("ann", "BEGIN") == "ERR in_session"
+    expect send("ann", "COMIT") == "ERR unknown"
+    send_all("ann", ["ABORT", "BEGIN", "AXIS rpm speed 1 2"])
+    close("ann")
+    expect send("ann", "BEGIN") == "OK 0"
+    expect send("ann", "COMMIT") == "OK 0"
+    expect send("ann", "AXES") == "LIST 0"
+  })
+}
+
+test "when three sessions make the same table at once, one commits and the others conflict" {
+  with_server(() => {
+    set_up()
+    for i in 0..3 { send_all("client{i}", ["BEGIN", "TABLE boost rpm map {i}"]) }
+    replies = simulate(only: [], () => tasks.map_index(3, i => send("client{i}", "COMMIT")))
+    expect replies.sorted() == ["ERR conflict table boost", "ERR conflict table boost", "OK 2"]
+    winner = replies.find("OK 2") else panic("one has committed")
+    expect send("owner", "LOOKUP boost 0 0") == "OK {winner}"
+  })
+}
+
+test "a commit that can't be saved isn't seen, and can be tried again" {
+  with_server(() => {
+    send_all("ann", ["BEGIN", "AXIS rpm speed 1 2"])
+    set_disk_fault(:full)
+    expect send("ann", "COMMIT") == "ERR unsaved"
+    expect send("bo", "AXES") == "LIST 0"
+
+    set_disk_fault(:ok)
+    expect send("ann", "COMMIT") == "OK 1"
+  })
+}
+
 test "a line that isn't a command closes the connection, and the lines after it aren't run" {
   with_server(() => {
-    reply = write_bytes("stranger", "HELLO\nAXIS rpm speed 1 2\n", 1s)
+    reply = write_bytes("stranger", "HELLO\nBEGIN\nAXIS rpm speed 1 2\nCOMMIT\n", 1s)
     expect reply.bytes() == "ERR unknown\n"
     expect reply.is_closed()
     expect send("ann", "AXES") == "LIST 0"

@@ -5,9 +5,11 @@ import ./numbers { Cell, Name, Point }
 import ./queries { Query }
 import ./rejection { Rejection }
 
-pub type Request = query(Query) | change(Edit)
+pub type Request = query(Query) | begin | change(Edit) | commit | abort
 
-const commands: List<Text> = ["AXES", "TABLES", "SHOW", "LOOKUP", "AXIS", "TABLE"]
+const commands: List<Text> = [
+  "AXES", "TABLES", "SHOW", "LOOKUP", "BEGIN", "COMMIT", "ABORT", "AXIS", "TABLE",
+]
 
 pub fn parse(line: [u8]) -> Request {
   text = line.utf8() else fail Rejection.unknown
@@ -18,6 +20,9 @@ pub fn parse(line: [u8]) -> Request {
     ["SHOW", table] => :query(:show(parse_name(table)))
     ["LOOKUP", table, speed, load] =>
       :query(:lookup(parse_name(table), parse_point(speed), parse_point(load)))
+    ["BEGIN"] => :begin
+    ["COMMIT"] => :commit
+    ["ABORT"] => :abort
     ["AXIS", name, quantity, ..] => :change(
       :add_axis(parse_name(name), Axis(parse_quantity(quantity), words[3..].map(parse_point)))
     )

@@ -15,6 +15,8 @@ pub type Rejection =
   | exists(Part)    // That name is taken.
   | missing(Part)   // Nothing has that name.
   | conflict(Part)  // Another commit has changed this part, or one that it depends on.
+  | no_session      // The command needs a session, and none is open.
+  | in_session      // A session is already open.
   | full            // A quota, or the server's memory, is used up.
   | unsaved         // The change couldn't be saved.
   | uncertain       // The disk failed, and the change may or may not have been saved.
@@ -38,6 +40,8 @@ pub fn Rejection.words(self) -> Text {
     :exists(part) => "exists {part.words()}"
     :missing(part) => "missing {part.words()}"
     :conflict(part) => "conflict {part.words()}"
+    :no_session => "no_session"
+    :in_session => "in_session"
     :full => "full"
     :unsaved => "unsaved"
     :uncertain => "uncertain"

@@ -4,10 +4,12 @@ import server/saved_state
 import server/store
 import ./axis { Axis }
 import ./calibration { Calibration }
+import ./merge { merge }
 import ./numbers { Name }
 import ./table { Table }
 
 pub type State {
+  pub readonly revision: Int = 0,  // The number of commits that have changed anything.
   axes: store.Table<Name, Axis> = store.Table(),
   tables: store.Table<Name, Frozen<Table>> = store.Table(),
 }
@@ -31,10 +33,19 @@ pub fn State.calibration(self) -> Calibration {
   @assemble() else panic("the store's rule keeps the saved parts in agreement")
 }
 
-pub fn State.save(edit self, next: Calibration) {
+// Commits the edits that turned `base` into `draft`, and returns the revision that has them. This
+// is the only way to change the State.
+pub fn State.commit(edit self, base: Calibration, draft: Calibration) -> Int {
   current = @calibration()
+  next = merge(base, draft, current)
+  if next != current { @save(current, next) }
+  @revision
+}
+
+fn State.save(edit self, current: Calibration, next: Calibration) {
   save_changes(edit @axes, current.axes, next.axes)
   save_changes(edit @tables, current.tables, next.tables)
+  @revision += 1
 }
 
 fn save_changes<K: store.SavedKey + Key, V: Copy + Owned + Equal>(

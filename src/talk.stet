@@ -1,13 +1,8 @@
 // Handles one connection: it reads each line, carries it out and sends the reply.
-import error
 import net
 import server/listener
-import server/rules
-import ./edits
+import ./client { Client }
 import ./protocol
-import ./queries
-import ./rejection { Rejection }
-import ./state { database }
 
 const max_line_size = 64 << 10
 
@@ -19,12 +14,17 @@ pub const options: listener.Options = listener.Options {
 }
 
 pub fn handle_connection(edit connection: listener.Connection) {
+  var client = Client.new()
   loop {
     connection.mark_idle()  // A shutdown doesn't wait for a connection that is between requests.
     line = connection.read_line(max_line_size)
-    reply = respond(line) catch rejection {
+    reply = client.respond(protocol.parse(line)) catch rejection {
       // The client may be speaking another protocol, so its later lines mustn't run as commands.
-      if rejection is :unknown { return connection.send("ERR unknown\n") }
+      // But one that has begun a session speaks this one, and shouldn't lose its edits to a typo.
+      if rejection is :unknown and not client.is_in_session() {
+        return connection.send("ERR unknown\n")
+      }
+
       "ERR {rejection.words()}"
     }
 
@@ -39,20 +39,5 @@ pub fn send_goodbye(socket: net.Conn, reason: listener.EndReason) {
     :draining => _ = Net.write(socket, "BYE shutdown\n")
     :too_long => _ = Net.write(socket, "BYE too_long\n")
     :stopped(_) | :closed | :aborted => {}
-  }
-}
-
-fn respond(line: [u8]) -> Text {
-  match protocol.parse(line) {
-    :query(query) => queries.run(database.state().calibration(), query)
-    :change(command) => database.change(rules.no_caller(), (state, _) => {
-      var draft = state.calibration()
-      reply = edits.apply(edit draft, command)
-      state.save(draft)
-      reply
-    }) catch error.Error(failure) {
-      Log.line("can't save a change: {failure}")
-      fail if failure.had_no_effect() { Rejection.unsaved } else { Rejection.uncertain }
-    }
   }
 }

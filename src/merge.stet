@@ -1,0 +1,93 @@
+// Merges a session's edits with the commits that others have made since it began. In this file,
+// `base` is the version that the session began from, `mine` has its edits, and `theirs` is the
+// latest commit.
+import ./calibration { Calibration }
+import ./rejection { Rejection }
+
+pub fn merge(base: Calibration, mine: Calibration, theirs: Calibration) -> Calibration {
+  // Neither side's work is lost.
+  claim if succeeds {
+    keeps_changes(base.axes, mine.axes, theirs.axes, result.axes)
+      and keeps_changes(base.tables, mine.tables, theirs.tables, result.tables)
+  }
+
+  // An axis change conflicts with concurrent edits to any table using it, whichever comes first.
+  claim if succeeds {
+    not edits_on_changed_axis(base, mine, theirs) and not edits_on_changed_axis(base, theirs, mine)
+  }
+
+  if find_clash(base.axes, mine.axes, theirs.axes) is some(name) {
+    fail Rejection.conflict(:axis(name))
+  }
+
+  if find_clash(base.tables, mine.tables, theirs.tables) is some(name) {
+    fail Rejection.conflict(:table(name))
+  }
+
+  // This also finds a table that one side made on an axis which the other side changed.
+  Calibration(
+    combine(base.axes, mine.axes, theirs.axes),
+    combine(base.tables, mine.tables, theirs.tables),
+  )
+}
+
+// No part was changed by both sides, and each is as the side that changed it left it.
+pub spec fn keeps_changes<K: Key, V: Equal>(
+  base: Map<K, V>,
+  mine: Map<K, V>,
+  theirs: Map<K, V>,
+  merged: Map<K, V>,
+) -> Bool {
+  every key: K {
+    (mine.get(key) == base.get(key) and merged.get(key) == theirs.get(key))
+      or (theirs.get(key) == base.get(key) and merged.get(key) == mine.get(key))
+  }
+}
+
+// `editor` made or edited a table on an axis that `changer` changed.
+pub spec fn edits_on_changed_axis(
+  base: Calibration,
+  editor: Calibration,
+  changer: Calibration,
+) -> Bool {
+  any name, table in editor.tables {
+    base.tables.get(name) != table
+      and (changer.axes.get(table.speed_axis) != base.axes.get(table.speed_axis)
+        or changer.axes.get(table.load_axis) != base.axes.get(table.load_axis))
+  }
+}
+
+// Returns a part that both sides changed.
+fn find_clash<K: Key + Copy + Owned, V: Equal>(
+  base: Map<K, V>,
+  mine: Map<K, V>,
+  theirs: Map<K, V>,
+) -> K? {
+  claim if result is none {
+    every key: K { mine.get(key) == base.get(key) or theirs.get(key) == base.get(key) }
+  }
+
+  for key in mine.keys() + base.keys() {
+    if mine.get(key) != base.get(key) and theirs.get(key) != base.get(key) { return key }
+  }
+
+  none
+}
+
+fn combine<K: Key + Copy + Owned, V: Equal + Copy + Owned>(
+  base: Map<K, V>,
+  mine: Map<K, V>,
+  theirs: Map<K, V>,
+) -> Map<K, V> {
+  claim every key: K {
+    result.get(key) == if mine.get(key) == base.get(key) { theirs.get(key) } else { mine.get(key) }
+  }
+
+  var merged = copy theirs
+  merged.retain((key, _) => mine.has(key) or not base.has(key))
+  for key, value in mine {
+    if base.get(key) != value { merged[key] = value }
+  }
+
+  merged
+}
