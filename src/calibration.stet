@@ -28,7 +28,9 @@ pub fn Calibration.new(
   take axes: Map<Name, Axis>,
   take tables: Map<Name, Frozen<Table>>,
 ) -> Calibration {
-  claim if succeeds { identical(result.axes, axes) and identical(result.tables, tables) }
+  claim if succeeds {
+    identical(result.axes, axes) and identical(result.tables, tables)
+  }
 
   if axes.size > max_axes or tables.size > max_tables { fail Rejection.full }
   for name, table in tables {
@@ -63,4 +65,12 @@ pub fn Calibration.add_table(
   if @tables.size >= max_tables { fail Rejection.full }
   grid = Grid(@axis(speed_axis), @axis(load_axis), values)
   @tables[name] = Frozen.of(Table { speed_axis, load_axis, grid })
+}
+
+// Replaces a table with an edited copy, which has to be on the same axes.
+pub fn Calibration.update_table(edit self, name: Name, take edited: Table) {
+  require @tables.has(name), is_on_axes(edited, @axes)
+
+  edited.version += 1
+  @tables[name] = Frozen.of(edited)
 }

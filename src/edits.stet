@@ -1,19 +1,50 @@
 // The commands that change a calibration.
 import ./axis { Axis }
 import ./calibration { Calibration }
+import ./grid { Grid }
 import ./numbers { Cell, Name }
+import ./regions { Factor, Region }
+import ./rejection { Rejection }
+import ./table { Table }
 
 pub type Edit =
   | add_axis(name: Name, axis: Axis)
   | add_table(name: Name, speed_axis: Name, load_axis: Name, values: List<Cell>)
+  | set(table: Name, region: Region, values: List<Cell>)
+  | scale(table: Name, region: Region, factor: Factor)
+  | smooth(table: Name, region: Region)
 
 // Returns the reply.
 pub fn apply(edit draft: Calibration, command: Edit) -> Text {
-  match command {
-    :add_axis(name, axis) => draft.add_axis(name, axis)
-    :add_table(name, speed_axis, load_axis, values) =>
-      draft.add_table(name, speed_axis, load_axis, values)
-  }
+  // A command that's refused changes nothing.
+  claim if fails { identical(draft, old draft) }
 
-  "OK"
+  match command {
+    :add_axis(name, axis) => {
+      draft.add_axis(name, axis)
+      "OK"
+    }
+    :add_table(name, speed_axis, load_axis, values) => {
+      draft.add_table(name, speed_axis, load_axis, values)
+      "OK"
+    }
+    :set(name, region, values) =>
+      edit_region(edit draft, name, region, grid => regions.set(grid, region, values))
+    :scale(name, region, factor) =>
+      edit_region(edit draft, name, region, grid => regions.scale(grid, region, factor))
+    :smooth(name, region) =>
+      edit_region(edit draft, name, region, grid => regions.smooth(grid, region))
+  }
+}
+
+// Replies with the number of cells in the region.
+inline fn edit_region(
+  edit draft: Calibration,
+  name: Name,
+  region: Region,
+  edited: fn(Grid) -> Grid fails Rejection,
+) -> Text {
+  table = draft.table(name)
+  draft.update_table(name, Table { ..table.value, grid: edited(table.grid) })
+  "OK {region.cell_count(table.grid)}"
 }

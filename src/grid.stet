@@ -24,9 +24,29 @@ pub fn Grid.new(speeds: Axis, loads: Axis, values: [Cell]) -> Grid {
   if speeds.quantity is not :speed or loads.quantity is not :load { fail Rejection.quantity }
   (height, width) = (loads.points.size, speeds.points.size)
   if values.size != 1 and values.size != height * width { fail Rejection.size }
-  rows = List.filled_by(height, row => List.filled_by(width, column => {
+  Grid.filled_by(speeds, loads, (row, column) => {
     if values is [only] { only } else { values[row * width + column] }
-  }))
+  })
+}
+
+// Gives each cell the value for its row and column, unless one of them overflows.
+pub inline fn Grid.filled_by(speeds: Axis, loads: Axis, value: fn(Size, Size) -> i128) -> Grid {
+  claim if succeeds { result.speeds == speeds and result.loads == loads }
+  claim if succeeds {
+    every row, cells in result.rows {
+      every column, cell in cells { cell == value(row, column) }
+    }
+  }
+
+  var rows = List<List<Cell>>()
+  for row in 0..loads.points.size {
+    var cells = List<Cell>()
+    for column in 0..speeds.points.size {
+      cells.push(Cell.of(value(row, column)) else fail Rejection.overflow)
+    }
+
+    rows.push(cells)
+  }
 
   Grid { speeds, loads, rows }
 }

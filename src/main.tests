@@ -89,6 +89,31 @@ test "when three sessions make the same table at once, one commits and the other
   })
 }
 
+test "a session sets, scales and smooths regions" {
+  with_server(() => {
+    set_up()
+    send_all("ann", ["BEGIN"])
+    expect send("ann", "SET spark 2000 * 400 300") == "OK 2"
+    expect send("ann", "SCALE spark 1500..4000 600 1.1") == "OK 2"
+    expect send("ann", "SCALE spark * * 6000000") == "ERR overflow"
+    expect send("ann", "SMOOTH spark * 200") == "OK 3"
+    expect send("ann", "COMMIT") == "OK 2"
+    expect send("bo", "SHOW spark")
+      == "LIST 3\nspeeds 1000 2000 4000\nload 200 100 283 300\nload 600 50 330 286"
+  })
+}
+
+test "edits to one table conflict, even if one leaves its cells as they were" {
+  with_server(() => {
+    set_up()
+    send_all("ann", ["BEGIN", "SET knock * * 320"])
+    send_all("bo", ["BEGIN", "SET knock 1000 200 300"])
+    (first, second) = each(("ann", "bo"), ("bo", "ann"))
+    expect send(first, "COMMIT") == "OK 2"
+    expect send(second, "COMMIT") == "ERR conflict table knock"
+  })
+}
+
 test "a commit that can't be saved isn't seen, and can be tried again" {
   with_server(() => {
     send_all("ann", ["BEGIN", "AXIS rpm speed 1 2"])

@@ -64,7 +64,9 @@ fn find_clash<K: Key + Copy + Owned, V: Equal>(
   theirs: Map<K, V>,
 ) -> K? {
   claim if result is none {
-    every key: K { mine.get(key) == base.get(key) or theirs.get(key) == base.get(key) }
+    every key: K {
+      mine.get(key) == base.get(key) or theirs.get(key) == base.get(key)
+    }
   }
 
   for key in mine.keys() + base.keys() {

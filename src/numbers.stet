@@ -15,7 +15,7 @@ fn is_name(text: Str) -> Bool {
 
 // Returns the nearest integer to a quotient. A tie goes up, as it does in a controller that adds a
 // half and shifts, so adding a constant to a table adds just that to every lookup.
-pub fn round_quotient(numerator: Int, denominator: Int) -> Int {
+pub fn round_quotient(numerator: i128, denominator: i128) -> i128 {
   require denominator >= 1
 
   claim (2 * result - 1) * denominator <= 2 * numerator < (2 * result + 1) * denominator

@@ -3,12 +3,14 @@ import ./axis { Axis, Quantity }
 import ./edits { Edit }
 import ./numbers { Cell, Name, Point }
 import ./queries { Query }
+import ./regions { Factor, Region, Span }
 import ./rejection { Rejection }
 
 pub type Request = query(Query) | begin | change(Edit) | commit | abort
 
 const commands: List<Text> = [
-  "AXES", "TABLES", "SHOW", "LOOKUP", "BEGIN", "COMMIT", "ABORT", "AXIS", "TABLE",
+  "AXES", "TABLES", "SHOW", "LOOKUP", "BEGIN", "COMMIT", "ABORT", "AXIS", "TABLE", "SET", "SCALE",
+  "SMOOTH",
 ]
 
 pub fn parse(line: [u8]) -> Request {
@@ -34,6 +36,12 @@ pub fn parse(line: [u8]) -> Request {
         words[4..].map(parse_cell),
       )
     )
+    ["SET", table, speeds, loads, _, ..] =>
+      :change(:set(parse_name(table), parse_region(speeds, loads), words[4..].map(parse_cell)))
+    ["SCALE", table, speeds, loads, factor] =>
+      :change(:scale(parse_name(table), parse_region(speeds, loads), parse_factor(factor)))
+    ["SMOOTH", table, speeds, loads] =>
+      :change(:smooth(parse_name(table), parse_region(speeds, loads)))
     [word, ..] if commands.any(command => command == word) => fail Rejection.args
     else => fail Rejection.unknown
   }
@@ -42,6 +50,27 @@ pub fn parse(line: [u8]) -> Request {
 fn parse_name(word: Str) -> Name { Name.of(word) else fail Rejection.bad }
 
 fn parse_quantity(word: Str) -> Quantity { Quantity.from_name(word) else fail Rejection.bad }
+
+fn parse_region(speeds: Str, loads: Str) -> Region {
+  Region { speeds: parse_span(speeds), loads: parse_span(loads) }
+}
+
+// Reads "*", "2000" or "2000..4000".
+fn parse_span(word: Str) -> Span {
+  if word == "*" { return Span { low: 0, high: 65_535 } }
+  (low, high) = word.cut_text("..")
+  Span { low: parse_point(low), high: parse_point(high else low) }
+}
+
+fn parse_factor(word: Str) -> Factor {
+  (whole, fraction) = word.trim_prefix("-").cut('.')
+  places = fraction else "0"
+  if not is_digits(whole) or not is_digits(places) or places.size > Factor.places {
+    fail Rejection.bad
+  }
+
+  Factor.read(word) else fail Rejection.overflow
+}
 
 fn parse_point(word: Str) -> Point { Point.of(parse_int(word)) else fail Rejection.overflow }
 

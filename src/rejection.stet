@@ -12,6 +12,7 @@ pub type Rejection =
   | order           // An axis wouldn't increase strictly.
   | size            // There are too many or too few points or values.
   | quantity        // A speed axis was given for a load axis, or the reverse.
+  | empty           // The region has no cells.
   | exists(Part)    // That name is taken.
   | missing(Part)   // Nothing has that name.
   | conflict(Part)  // Another commit has changed this part, or one that it depends on.
@@ -37,6 +38,7 @@ pub fn Rejection.words(self) -> Text {
     :order => "order"
     :size => "size"
     :quantity => "quantity"
+    :empty => "empty"
     :exists(part) => "exists {part.words()}"
     :missing(part) => "missing {part.words()}"
     :conflict(part) => "conflict {part.words()}"

@@ -1,0 +1,35 @@
+// Returns the words that a line is refused with.
+fn refusal(line: Str) -> Text {
+  _ = parse(line) catch rejection { return rejection.words() }
+  "accepted"
+}
+
+test refusal {
+  ""                                 => "unknown"
+  "begin"                            => "unknown"
+  "BEGIN now"                        => "args"
+  "  LOOKUP\tspark  0 65535 "        => "accepted"
+  "LOOKUP spark 0 65536"             => "overflow"
+  "LOOKUP spark -1 0"                => "overflow"
+  "LOOKUP spark 1.5 0"               => "bad"
+  "SHOW a/b"                         => "bad"
+  "AXIS rpm speed 1 1"               => "order"
+  "AXIS rpm speed 1"                 => "size"
+  "AXIS rpm heat 1 2"                => "bad"
+  "SET a * * -2147483648 2147483647" => "accepted"
+  "SET a * * 2147483648"             => "overflow"
+  "SET a * * -99999999999999999999"  => "overflow"
+  "SET a * *"                        => "args"
+  "SET a 1.. * 0"                    => "bad"
+  "SCALE a 1..2 3 -0.000001"         => "accepted"
+  "SCALE a * * 1.0000001"            => "bad"
+  "SCALE a * * 1e3"                  => "bad"
+  "SCALE a * * 99999999999999999999" => "overflow"
+}
+
+test "any bytes are parsed or refused, with no panic" (line: List<u8>) {
+  _ = parse(line) catch rejection {
+    expect not rejection.words().is_empty()
+    return
+  }
+}
