@@ -34,6 +34,16 @@ pub fn Axis.new(quantity: Quantity, points: [Point]) -> Axis {
   Axis { quantity, points: copy points }
 }
 
+// Returns the axis with one of its points moved. A point can't reach or pass its neighbors.
+pub fn Axis.with_point_moved(self, from: Point, to: Point) -> Axis {
+  claim if succeeds {
+    result.points == @points.map(point => if point == from { to } else { point })
+  }
+
+  if not @points.has(from) { fail Rejection.no_point }
+  Axis(@quantity, @points.map(point => if point == from { to } else { point }))
+}
+
 // A place on an axis, which is `past` units into the segment that starts at point number `index`.
 pub data Position { index: Size, past: Point, width: Point } where 1 <= width and past <= width
 

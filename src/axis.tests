@@ -14,3 +14,11 @@ test "a point is located in its segment, or at the nearer end" {
   expect axis.locate(4000) == Position { index: 1, past: 2000, width: 2000 }
   expect axis.locate(65_535) == Position { index: 1, past: 2000, width: 2000 }
 }
+
+test "a point moves anywhere between its neighbors" {
+  axis = Axis(:speed, [1000, 2000, 4000])
+  expect axis.with_point_moved(2000, 3999).points == [1000, 3999, 4000]
+  expect axis.with_point_moved(1000, 0).points == [0, 2000, 4000]
+  expect axis.with_point_moved(2000, each(0, 1000, 4000, 4001)) fails :order
+  expect axis.with_point_moved(2001, 2002) fails :no_point
+}

@@ -1,8 +1,8 @@
 // One whole version of the controller's data. Versions share the tables that they have in common,
 // so one is cheap to copy.
 import ./axis { Axis }
-import ./grid { Grid }
-import ./numbers { Cell, Name }
+import ./grid { Grid, is_resampling }
+import ./numbers { Cell, Name, Point }
 import ./rejection { Rejection }
 import ./table { Table }
 
@@ -73,4 +73,44 @@ pub fn Calibration.update_table(edit self, name: Name, take edited: Table) {
 
   edited.version += 1
   @tables[name] = Frozen.of(edited)
+}
+
+// Moves a point of an axis, and returns the number of tables that were resampled.
+pub fn Calibration.move_point(edit self, axis_name: Name, from: Point, to: Point) -> Size {
+  claim if fails { identical(self, old self) }
+  claim if succeeds {
+    (old @axes).get(axis_name) is some(before)
+      and @axes.get(axis_name) is some(after)
+      and after.points == before.points.map(point => if point == from { to } else { point })
+  }
+
+  // Every table that uses the axis is resampled, and no other is touched.
+  claim if succeeds {
+    every name, before in old @tables {
+      @tables.get(name) is some(after)
+        and if before.speed_axis == axis_name or before.load_axis == axis_name {
+          is_resampling(before.grid, after.grid)
+            and after.speed_axis == before.speed_axis
+            and after.load_axis == before.load_axis
+        } else {
+          after == before
+        }
+    }
+  }
+
+  moved = @axis(axis_name).with_point_moved(from, to)
+  var axes = copy @axes, tables = Map<Name, Frozen<Table>>()
+  axes[axis_name] = moved
+  for name, table in @tables {
+    invariant every _, done in tables { is_on_axes(done, axes) }
+
+    tables[name] = if table.uses_axis(axis_name) {
+      Frozen.of(table.on_moved_axis(axis_name, moved))
+    } else {
+      table
+    }
+  }
+
+  self = Calibration { ..self, axes, tables }
+  @tables.count((_, table) => table.uses_axis(axis_name))
 }

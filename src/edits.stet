@@ -2,7 +2,7 @@
 import ./axis { Axis }
 import ./calibration { Calibration }
 import ./grid { Grid }
-import ./numbers { Cell, Name }
+import ./numbers { Cell, Name, Point }
 import ./regions { Factor, Region }
 import ./rejection { Rejection }
 import ./table { Table }
@@ -13,6 +13,7 @@ pub type Edit =
   | set(table: Name, region: Region, values: List<Cell>)
   | scale(table: Name, region: Region, factor: Factor)
   | smooth(table: Name, region: Region)
+  | move(axis: Name, from: Point, to: Point)
 
 // Returns the reply.
 pub fn apply(edit draft: Calibration, command: Edit) -> Text {
@@ -34,6 +35,7 @@ pub fn apply(edit draft: Calibration, command: Edit) -> Text {
       edit_region(edit draft, name, region, grid => regions.scale(grid, region, factor))
     :smooth(name, region) =>
       edit_region(edit draft, name, region, grid => regions.smooth(grid, region))
+    :move(name, from, to) => "OK {draft.move_point(name, from, to)}"
   }
 }
 

@@ -1,8 +1,10 @@
 // A table's cells on their two axes, and the controller's lookup. All arithmetic is in integers,
 // and each result is rounded once.
+part proofs/grid
+
 import server/store
 import ./axis { Axis, Position }
-import ./numbers { Cell, Point, round_quotient }
+import ./numbers { Cell, Point, is_rounding, round_quotient }
 import ./rejection { Rejection }
 
 // There's a row for each load, which has a cell for each speed.
@@ -53,15 +55,18 @@ pub inline fn Grid.filled_by(speeds: Axis, loads: Axis, value: fn(Size, Size) ->
 
 // ## Lookups
 
-// Returns the value between two others at this position, multiplied by the segment's width.
-fn blend(first: Int, second: Int, at: Position) -> Int {
+// The value between two others at this position, multiplied by the segment's width.
+spec fn blend(first: Int, second: Int, at: Position) -> Int {
   first * (at.width - at.past) + second * at.past
 }
 
-// Returns the bilinear interpolation before it's rounded, multiplied by both segments' widths. It
-// fits in an Int, since a cell has 32 bits and each width has 16.
-pub fn Grid.weighted_sum(self, across: Position, down: Position) -> Int {
-  require across.index + 1 < @speeds.points.size, down.index + 1 < @loads.points.size
+pub spec fn Grid.has_segments(self, across: Position, down: Position) -> Bool {
+  across.index + 1 < @speeds.points.size and down.index + 1 < @loads.points.size
+}
+
+// The bilinear interpolation, multiplied by both segments' widths.
+pub spec fn Grid.bilinear(self, across: Position, down: Position) -> Int {
+  require @has_segments(across, down)
 
   (column, row) = (across.index, down.index)
   blend(
@@ -71,15 +76,57 @@ pub fn Grid.weighted_sum(self, across: Position, down: Position) -> Int {
   )
 }
 
+// Returns a lookup's exact value as a fraction, whose denominator is the product of the widths.
+pub fn Grid.numerator(self, across: Position, down: Position) -> i128 {
+  proved require @has_segments(across, down)
+
+  claim never panics
+  claim result == @bilinear(across, down), -(1 << 66) <= result <= 1 << 66
+
+  (column, row) = (across.index, down.index)
+  (left, right) = (across.width - across.past, across.past)
+  near = @rows[row][column] * left + @rows[row][column + 1] * right
+  far = @rows[row + 1][column] * left + @rows[row + 1][column + 1] * right
+  i128(near) * (down.width - down.past) + i128(far) * down.past
+}
+
 // Returns the value that the controller would use at this operating point.
 pub fn Grid.lookup(self, speed: Point, load: Point) -> Cell {
-  // A lookup at a grid point returns exactly the stored integer.
-  claim every row, at_load in @loads.points {
-    every column, at_speed in @speeds.points {
-      if at_speed == speed and at_load == load { result == @rows[row][column] }
-    }
-  }
+  claim never panics
+
+  // It's the nearest integer to the bilinear interpolation.
+  claim is_rounding(
+    result,
+    @bilinear(@speeds.locate(speed), @loads.locate(load)),
+    @speeds.locate(speed).width * @loads.locate(load).width,
+  )
 
   (across, down) = (@speeds.locate(speed), @loads.locate(load))
-  Cell(round_quotient(@weighted_sum(across, down), across.width * down.width))
+  value = round_quotient(@numerator(across, down), across.width * down.width)
+  proof rounding_is_bounded(self, across, down, value, Cell.min_value(), Cell.max_value())
+  Cell(value)
+}
+
+pub spec fn Grid.is_within(self, low: Int, high: Int) -> Bool {
+  every cells in @rows {
+    every cell in cells { low <= cell <= high }
+  }
+}
+
+// ## Resampling
+
+// Each cell of `after` is what `before` gave at that cell's operating point.
+pub spec fn is_resampling(before: Grid, after: Grid) -> Bool {
+  every row, load in after.loads.points {
+    every column, speed in after.speeds.points {
+      after.rows[row][column] == before.lookup(speed, load)
+    }
+  }
+}
+
+pub fn Grid.resampled(self, take speeds: Axis, take loads: Axis) -> Grid {
+  claim result.speeds == speeds and result.loads == loads and is_resampling(self, result)
+
+  rows = loads.points.map(load => speeds.points.map(speed => @lookup(speed, load)))
+  Grid { speeds, loads, rows }
 }

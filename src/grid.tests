@@ -27,3 +27,11 @@ test "the widest axes and the most extreme cells don't overflow" {
   expect Grid(speeds, loads, [high]).lookup(speed, load) == high
   expect Grid(speeds, loads, [low, high, high, low]).lookup(32_768, 32_768) == -1
 }
+
+test "resampling interpolates at a point that moves inward, and holds the edge at one that moves out" {
+  grid = sample()
+  expect grid.resampled(Axis(:speed, [1000, 2500, 6000]), grid.loads).rows
+    == [[100, 225, 300], [50, 155, 260]]
+  expect grid.resampled(grid.speeds, Axis(:load, [300, 600])).rows
+    == [[88, 180, 290], [50, 120, 260]]
+}

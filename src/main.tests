@@ -114,6 +114,75 @@ test "edits to one table conflict, even if one leaves its cells as they were" {
   })
 }
 
+test "moving a point resamples every table on that axis, and no other" {
+  with_server(() => {
+    set_up()
+    send_all("ann", ["BEGIN"])
+    expect send("ann", "MOVE rpm 2000 4000") == "ERR order"
+    expect send("ann", "MOVE rpm 2000 2500") == "OK 2"
+    expect send("ann", "COMMIT") == "OK 2"
+    expect send("bo", "SHOW spark")
+      == "LIST 3\nspeeds 1000 2500 4000\nload 200 100 225 300\nload 600 50 155 260"
+    expect send("bo", "SHOW knock")
+      == "LIST 3\nspeeds 1000 2500 4000\nload 200 320 320 320\nload 600 320 320 320"
+    expect send("bo", "SHOW fuel") == "LIST 3\nspeeds 1000 5000\nload 200 10 20\nload 600 30 40"
+  })
+}
+
+test "an axis change and an edit to a table on it conflict, whichever is committed first" {
+  with_server(() => {
+    set_up()
+    (edit_request, part) = each(
+      ("SET knock 1000 200 300", "table knock"),
+      ("TABLE boost rpm map 0", "table boost"),
+      ("MOVE rpm 4000 5000", "axis rpm"),
+    )
+    send_all("ann", ["BEGIN", "MOVE rpm 2000 2500"])
+    send_all("bo", ["BEGIN", edit_request])
+    replies = simulate(only: [], () => tasks.map_index(2, i => send(["ann", "bo"][i], "COMMIT")))
+    expect replies.sorted() == ["ERR conflict {part}", "OK 2"]
+  })
+}
+
+test "an axis change doesn't conflict with edits to other tables" {
+  with_server(() => {
+    set_up()
+    send_all("ann", ["BEGIN", "MOVE rpm 2000 2500"])
+    send_all("bo", ["BEGIN", "SCALE fuel * * 2"])
+    (first, second) = each(("ann", "bo"), ("bo", "ann"))
+    expect send(first, "COMMIT") == "OK 2"
+    expect send(second, "COMMIT") == "OK 3"
+    expect send("owner", "LOOKUP fuel 5000 600") == "OK 80"
+    expect send("owner", "LOOKUP spark 2000 200") == "OK 183"
+  })
+}
+
+fn view(connection: Str) -> List<Text> {
+  ["AXES", "SHOW spark", "SHOW knock"].map(request => send(connection, request))
+}
+
+// This runs many times, each with a different fault: a crash, a power loss, a full disk or a failed
+// sync, at each write and sync in turn.
+test "whatever fails, an axis and its tables are saved together, and a confirmed commit is kept" {
+  with_server(() => {
+    set_up()
+    before = view("owner")
+    send_all("ann", ["BEGIN", "MOVE rpm 2000 2500"])
+    after = view("ann")
+    reply = simulate(() => send("ann", "COMMIT"))
+
+    found = view("reader")
+    if reply == "OK 2" {
+      expect found == after
+    } else if reply == "ERR unsaved" {
+      expect found == before
+    } else {
+      expect reply is "" | "ERR uncertain"
+      expect found == before or found == after
+    }
+  })
+}
+
 test "a commit that can't be saved isn't seen, and can be tried again" {
   with_server(() => {
     send_all("ann", ["BEGIN", "AXIS rpm speed 1 2"])

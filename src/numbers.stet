@@ -13,12 +13,17 @@ fn is_name(text: Str) -> Bool {
   1 <= text.size <= 64 and text.bytes.all(c => c is 'a'..='z' | 'A'..='Z' | '0'..='9' | '_' | '-')
 }
 
-// Returns the nearest integer to a quotient. A tie goes up, as it does in a controller that adds a
-// half and shifts, so adding a constant to a table adds just that to every lookup.
-pub fn round_quotient(numerator: i128, denominator: i128) -> i128 {
-  require denominator >= 1
+// `value` is the nearest integer to the quotient. A tie goes up, as it does in a controller that
+// adds a half and shifts, so adding a constant to a table adds just that to every lookup.
+pub spec fn is_rounding(value: Int, numerator: Int, denominator: Int) -> Bool {
+  (2 * value - 1) * denominator <= 2 * numerator < (2 * value + 1) * denominator
+}
 
-  claim (2 * result - 1) * denominator <= 2 * numerator < (2 * result + 1) * denominator
+pub fn round_quotient(numerator: i128, denominator: i128) -> i128 {
+  require 1 <= denominator <= 1 << 120, -(1 << 120) <= numerator <= 1 << 120
+
+  claim never panics
+  claim is_rounding(result, numerator, denominator)
 
   (numerator + denominator / 2).floor_div(denominator)
 }

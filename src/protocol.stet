@@ -10,7 +10,7 @@ pub type Request = query(Query) | begin | change(Edit) | commit | abort
 
 const commands: List<Text> = [
   "AXES", "TABLES", "SHOW", "LOOKUP", "BEGIN", "COMMIT", "ABORT", "AXIS", "TABLE", "SET", "SCALE",
-  "SMOOTH",
+  "SMOOTH", "MOVE",
 ]
 
 pub fn parse(line: [u8]) -> Request {
@@ -42,6 +42,7 @@ pub fn parse(line: [u8]) -> Request {
       :change(:scale(parse_name(table), parse_region(speeds, loads), parse_factor(factor)))
     ["SMOOTH", table, speeds, loads] =>
       :change(:smooth(parse_name(table), parse_region(speeds, loads)))
+    ["MOVE", axis, from, to] => :change(:move(parse_name(axis), parse_point(from), parse_point(to)))
     [word, ..] if commands.any(command => command == word) => fail Rejection.args
     else => fail Rejection.unknown
   }

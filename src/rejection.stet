@@ -13,6 +13,7 @@ pub type Rejection =
   | size            // There are too many or too few points or values.
   | quantity        // A speed axis was given for a load axis, or the reverse.
   | empty           // The region has no cells.
+  | no_point        // The axis has no such point.
   | exists(Part)    // That name is taken.
   | missing(Part)   // Nothing has that name.
   | conflict(Part)  // Another commit has changed this part, or one that it depends on.
@@ -39,6 +40,7 @@ pub fn Rejection.words(self) -> Text {
     :size => "size"
     :quantity => "quantity"
     :empty => "empty"
+    :no_point => "no_point"
     :exists(part) => "exists {part.words()}"
     :missing(part) => "missing {part.words()}"
     :conflict(part) => "conflict {part.words()}"

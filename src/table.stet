@@ -1,5 +1,6 @@
 // A lookup table.
-import ./grid { Grid }
+import ./axis { Axis }
+import ./grid { Grid, is_resampling }
 import ./numbers { Name }
 
 // The grid has its own copy of each axis, so a table can be looked up by itself. A Calibration
@@ -10,4 +11,18 @@ pub data Table {
   grid: Grid,
   // Counts the edits, so that one conflicts with another session's even if it changed no cell.
   version: Int = 0,
+}
+
+pub fn Table.uses_axis(self, name: Name) -> Bool { @speed_axis == name or @load_axis == name }
+
+// Returns the table resampled onto new points for the named axis.
+pub fn Table.on_moved_axis(self, name: Name, moved: Axis) -> Table {
+  claim result.speed_axis == @speed_axis and result.load_axis == @load_axis
+  claim result.grid.speeds == if @speed_axis == name { moved } else { @grid.speeds }
+  claim result.grid.loads == if @load_axis == name { moved } else { @grid.loads }
+  claim is_resampling(@grid, result.grid)
+
+  speeds = if @speed_axis == name { moved } else { @grid.speeds }
+  loads = if @load_axis == name { moved } else { @grid.loads }
+  Table { ..self, grid: @grid.resampled(speeds, loads), version: @version + 1 }
 }
