@@ -4,7 +4,9 @@ import error
 import server/config
 import server/rules
 import ./calibration { Calibration }
+import ./checks
 import ./edits
+import ./merge { merge }
 import ./protocol { Request }
 import ./queries
 import ./rejection { Rejection }
@@ -42,6 +44,13 @@ pub fn Client.respond(edit self, request: Request) -> Text {
       edit session = @session else fail Rejection.no_session
       if not config.has_memory_for_growth() { fail Rejection.full }
       edits.apply(edit session.draft, command)
+    }
+    :check => {
+      @catch_up()
+      session = @session else fail Rejection.no_session
+      violations =
+        checks.find_violations(@committed, merge(session.base, session.draft, @committed))
+      queries.listing(violations.map(violation => violation.words()))
     }
     :commit => {
       revision = commit(@session else fail Rejection.no_session)

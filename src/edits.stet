@@ -1,11 +1,11 @@
 // The commands that change a calibration.
-import ./axis { Axis }
+import ./axis { Axis, Quantity }
 import ./calibration { Calibration }
 import ./grid { Grid }
 import ./numbers { Cell, Name, Point }
 import ./regions { Factor, Region }
 import ./rejection { Rejection }
-import ./table { Table }
+import ./table { Range, Slope, Table }
 
 pub type Edit =
   | add_axis(name: Name, axis: Axis)
@@ -14,6 +14,8 @@ pub type Edit =
   | scale(table: Name, region: Region, factor: Factor)
   | smooth(table: Name, region: Region)
   | move(axis: Name, from: Point, to: Point)
+  | set_range(table: Name, range: Range)
+  | set_slope(table: Name, along: Quantity, slope: Slope?)
 
 // Returns the reply.
 pub fn apply(edit draft: Calibration, command: Edit) -> Text {
@@ -36,6 +38,19 @@ pub fn apply(edit draft: Calibration, command: Edit) -> Text {
     :smooth(name, region) =>
       edit_region(edit draft, name, region, grid => regions.smooth(grid, region))
     :move(name, from, to) => "OK {draft.move_point(name, from, to)}"
+    :set_range(name, range) => {
+      draft.update_table(name, Table { ..draft.table(name).value, range })
+      "OK"
+    }
+    :set_slope(name, along, slope) => {
+      table = draft.table(name).value
+      draft.update_table(name, match along {
+        :speed => Table { ..table, speed_slope: slope }
+        :load => Table { ..table, load_slope: slope }
+      })
+
+      "OK"
+    }
   }
 }
 

@@ -4,7 +4,7 @@ part proofs/grid
 
 import server/store
 import ./axis { Axis, Position }
-import ./numbers { Cell, Point, is_rounding, round_quotient }
+import ./numbers { Cell, OperatingPoint, Point, is_rounding, round_quotient }
 import ./rejection { Rejection }
 
 // There's a row for each load, which has a cell for each speed.
@@ -51,6 +51,10 @@ pub inline fn Grid.filled_by(speeds: Axis, loads: Axis, value: fn(Size, Size) ->
   }
 
   Grid { speeds, loads, rows }
+}
+
+pub fn Grid.operating_point(self, row: Size, column: Size) -> OperatingPoint {
+  OperatingPoint { speed: @speeds.points[column], load: @loads.points[row] }
 }
 
 // ## Lookups

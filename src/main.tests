@@ -157,6 +157,45 @@ test "an axis change doesn't conflict with edits to other tables" {
   })
 }
 
+test "a commit is refused while it breaks a range or a slope, and the session can mend it" {
+  with_server(() => {
+    set_up()
+    send_all("owner", [
+      "BEGIN",
+      "RANGE spark 50 300",
+      "SLOPE spark speed 1 10",
+      "SLOPE spark load 20 100",
+      "COMMIT",
+    ])
+    expect send("ann", "RULES spark") == "LIST 3\nrange 50 300\nslope speed 1 10\nslope load 20 100"
+
+    send_all("ann", [
+      "BEGIN",
+      "SET spark 1000 200 99",
+      "SET spark 2000 600 119",
+      "SET spark 4000 200 301",
+    ])
+    expect send("ann", "CHECK")
+      == "LIST 3\nrange spark 4000 200 301\nslope spark speed 2000 200 101\nslope spark load 2000 600 -81"
+    expect send("ann", "COMMIT") == "ERR range spark 4000 200 301"
+    expect send("bo", "LOOKUP spark 4000 200") == "OK 300"
+
+    send_all("ann", ["SET spark * 200 100 199 300"])
+    expect send("ann", "CHECK") == "LIST 0"
+    expect send("ann", "COMMIT") == "OK 3"
+  })
+}
+
+test "a move is refused if rounding makes a resampled table too steep" {
+  with_server(() => {
+    set_up()
+    send_all("owner", ["BEGIN", "SLOPE spark speed 1 10", "COMMIT"])
+    send_all("ann", ["BEGIN", "MOVE rpm 2000 1005"])
+    expect send("ann", "COMMIT") == "ERR slope spark speed 1005 200 1"
+    send_all("ann", ["SLOPE spark speed none", "COMMIT"])
+  })
+}
+
 fn view(connection: Str) -> List<Text> {
   ["AXES", "SHOW spark", "SHOW knock"].map(request => send(connection, request))
 }

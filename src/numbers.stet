@@ -4,6 +4,8 @@
 // A speed or a load, in whatever unit the calibrator has chosen for its axis.
 pub type Point = Int where 0 <= it <= 65_535
 
+pub data OperatingPoint { speed: Point, load: Point }
+
 // What a table stores. It's a fixed-point count, such as tenths of a degree.
 pub type Cell = i32
 

@@ -5,12 +5,13 @@ import ./numbers { Cell, Name, Point }
 import ./queries { Query }
 import ./regions { Factor, Region, Span }
 import ./rejection { Rejection }
+import ./table { Range, Slope }
 
-pub type Request = query(Query) | begin | change(Edit) | commit | abort
+pub type Request = query(Query) | begin | change(Edit) | check | commit | abort
 
 const commands: List<Text> = [
   "AXES", "TABLES", "SHOW", "LOOKUP", "BEGIN", "COMMIT", "ABORT", "AXIS", "TABLE", "SET", "SCALE",
-  "SMOOTH", "MOVE",
+  "SMOOTH", "MOVE", "RANGE", "SLOPE", "RULES", "CHECK",
 ]
 
 pub fn parse(line: [u8]) -> Request {
@@ -20,9 +21,11 @@ pub fn parse(line: [u8]) -> Request {
     ["AXES"] => :query(:axes)
     ["TABLES"] => :query(:tables)
     ["SHOW", table] => :query(:show(parse_name(table)))
+    ["RULES", table] => :query(:rules(parse_name(table)))
     ["LOOKUP", table, speed, load] =>
       :query(:lookup(parse_name(table), parse_point(speed), parse_point(load)))
     ["BEGIN"] => :begin
+    ["CHECK"] => :check
     ["COMMIT"] => :commit
     ["ABORT"] => :abort
     ["AXIS", name, quantity, ..] => :change(
@@ -43,6 +46,11 @@ pub fn parse(line: [u8]) -> Request {
     ["SMOOTH", table, speeds, loads] =>
       :change(:smooth(parse_name(table), parse_region(speeds, loads)))
     ["MOVE", axis, from, to] => :change(:move(parse_name(axis), parse_point(from), parse_point(to)))
+    ["RANGE", table, low, high] => :change(:set_range(parse_name(table), parse_range(low, high)))
+    ["SLOPE", table, along, "none"] =>
+      :change(:set_slope(parse_name(table), parse_quantity(along), none))
+    ["SLOPE", table, along, rise, run] =>
+      :change(:set_slope(parse_name(table), parse_quantity(along), parse_slope(rise, run)))
     [word, ..] if commands.any(command => command == word) => fail Rejection.args
     else => fail Rejection.unknown
   }
@@ -51,6 +59,18 @@ pub fn parse(line: [u8]) -> Request {
 fn parse_name(word: Str) -> Name { Name.of(word) else fail Rejection.bad }
 
 fn parse_quantity(word: Str) -> Quantity { Quantity.from_name(word) else fail Rejection.bad }
+
+fn parse_range(low_word: Str, high_word: Str) -> Range {
+  (low, high) = (parse_cell(low_word), parse_cell(high_word))
+  if low > high { fail Rejection.order }
+  Range { low, high }
+}
+
+fn parse_slope(rise_word: Str, run_word: Str) -> Slope {
+  (rise, run) = (parse_cell(rise_word), parse_point(run_word))
+  if rise < 0 or run == 0 { fail Rejection.bad }
+  Slope { rise, run }
+}
 
 fn parse_region(speeds: Str, loads: Str) -> Region {
   Region { speeds: parse_span(speeds), loads: parse_span(loads) }

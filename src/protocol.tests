@@ -19,6 +19,10 @@ test refusal {
   "SET a * * -2147483648 2147483647" => "accepted"
   "SET a * * 2147483648"             => "overflow"
   "SET a * * -99999999999999999999"  => "overflow"
+  "RANGE a 2 1"                      => "order"
+  "SLOPE a speed 1 0"                => "bad"
+  "SLOPE a load -1 5"                => "bad"
+  "SLOPE a load none"                => "accepted"
   "SET a * *"                        => "args"
   "SET a 1.. * 0"                    => "bad"
   "SCALE a 1..2 3 -0.000001"         => "accepted"

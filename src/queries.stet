@@ -3,7 +3,12 @@ import ./calibration { Calibration }
 import ./numbers { Name, Point }
 import ./table { Table }
 
-pub type Query = axes | tables | show(table: Name) | lookup(table: Name, speed: Point, load: Point)
+pub type Query =
+  | axes
+  | tables
+  | show(table: Name)
+  | rules(table: Name)
+  | lookup(table: Name, speed: Point, load: Point)
 
 // Returns the reply.
 pub fn run(calibration: Calibration, query: Query) -> Text {
@@ -19,6 +24,7 @@ pub fn run(calibration: Calibration, query: Query) -> Text {
         .sorted()
     )
     :show(name) => listing(describe(calibration.table(name)))
+    :rules(name) => listing(rules_of(calibration, name))
     :lookup(name, speed, load) => "OK {calibration.table(name).grid.lookup(speed, load)}"
   }
 }
@@ -36,6 +42,14 @@ fn describe(table: Table) -> List<Text> {
     lines.push("load {load} {spaced(table.grid.rows[row])}")
   }
 
+  lines
+}
+
+fn rules_of(calibration: Calibration, name: Name) -> List<Text> {
+  table = calibration.table(name)
+  var lines: List<Text> = ["range {table.range.low} {table.range.high}"]
+  if table.speed_slope is some(slope) { lines.push("slope speed {slope.rise} {slope.run}") }
+  if table.load_slope is some(slope) { lines.push("slope load {slope.rise} {slope.run}") }
   lines
 }
 

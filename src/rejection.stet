@@ -1,32 +1,46 @@
 // Why a request was rejected. The client gets "ERR" and the rejection's words.
-import ./numbers { Name }
+import ./axis { Quantity }
+import ./numbers { Cell, Name, OperatingPoint }
 
 // A part of a calibration.
 pub type Part = axis(Name) | table(Name)
 
+// A rule that a calibration breaks, and a place where it does.
+pub type Violation =
+  | range(table: Name, at: OperatingPoint, value: Cell)
+  | slope(table: Name, along: Quantity, at: OperatingPoint, step: Int)
+
 pub type Rejection =
-  | unknown         // There's no such command.
-  | args            // The command has the wrong number of arguments.
-  | bad             // An argument is malformed.
-  | overflow        // A number doesn't fit the controller.
-  | order           // An axis wouldn't increase strictly.
-  | size            // There are too many or too few points or values.
-  | quantity        // A speed axis was given for a load axis, or the reverse.
-  | empty           // The region has no cells.
-  | no_point        // The axis has no such point.
-  | exists(Part)    // That name is taken.
-  | missing(Part)   // Nothing has that name.
-  | conflict(Part)  // Another commit has changed this part, or one that it depends on.
-  | no_session      // The command needs a session, and none is open.
-  | in_session      // A session is already open.
-  | full            // A quota, or the server's memory, is used up.
-  | unsaved         // The change couldn't be saved.
-  | uncertain       // The disk failed, and the change may or may not have been saved.
+  | unknown             // There's no such command.
+  | args                // The command has the wrong number of arguments.
+  | bad                 // An argument is malformed.
+  | overflow            // A number doesn't fit the controller.
+  | order               // An axis wouldn't increase strictly, or a range is backward.
+  | size                // There are too many or too few points or values.
+  | quantity            // A speed axis was given for a load axis, or the reverse.
+  | empty               // The region has no cells.
+  | no_point            // The axis has no such point.
+  | exists(Part)        // That name is taken.
+  | missing(Part)       // Nothing has that name.
+  | conflict(Part)      // Another commit has changed this part, or one that it depends on.
+  | unsound(Violation)  // The commit would break a rule.
+  | no_session          // The command needs a session, and none is open.
+  | in_session          // A session is already open.
+  | full                // A quota, or the server's memory, is used up.
+  | unsaved             // The change couldn't be saved.
+  | uncertain           // The disk failed, and the change may or may not have been saved.
 
 fn Part.words(self) -> Text {
   match self {
     :axis(name) => "axis {name}"
     :table(name) => "table {name}"
+  }
+}
+
+pub fn Violation.words(self) -> Text {
+  match self {
+    :range(table, at, value) => "range {table} {at.speed} {at.load} {value}"
+    :slope(table, along, at, step) => "slope {table} {along.name} {at.speed} {at.load} {step}"
   }
 }
 
@@ -44,6 +58,7 @@ pub fn Rejection.words(self) -> Text {
     :exists(part) => "exists {part.words()}"
     :missing(part) => "missing {part.words()}"
     :conflict(part) => "conflict {part.words()}"
+    :unsound(violation) => violation.words()
     :no_session => "no_session"
     :in_session => "in_session"
     :full => "full"

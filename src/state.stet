@@ -4,8 +4,10 @@ import server/saved_state
 import server/store
 import ./axis { Axis }
 import ./calibration { Calibration }
+import ./checks
 import ./merge { merge }
 import ./numbers { Name }
+import ./rejection { Rejection }
 import ./table { Table }
 
 pub type State {
@@ -38,11 +40,18 @@ pub fn State.calibration(self) -> Calibration {
 pub fn State.commit(edit self, base: Calibration, draft: Calibration) -> Int {
   current = @calibration()
   next = merge(base, draft, current)
+  if checks.find_violations(current, next).first() is some(violation) {
+    fail Rejection.unsound(violation)
+  }
+
   if next != current { @save(current, next) }
   @revision
 }
 
 fn State.save(edit self, current: Calibration, next: Calibration) {
+  // No commit makes a sound calibration unsound.
+  proved require if checks.is_sound(current) { checks.is_sound(next) }
+
   save_changes(edit @axes, current.axes, next.axes)
   save_changes(edit @tables, current.tables, next.tables)
   @revision += 1

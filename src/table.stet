@@ -1,7 +1,15 @@
 // A lookup table.
 import ./axis { Axis }
 import ./grid { Grid, is_resampling }
-import ./numbers { Name }
+import ./numbers { Cell, Name, Point }
+
+// The values that a table may hold. Both ends are included.
+pub data Range { low: Cell, high: Cell } where low <= high
+
+// A table may go up or down by at most `rise` counts for each `run` units of an axis.
+pub data Slope { rise: Cell, run: Point } where rise >= 0 and run >= 1
+
+pub fn Slope.allows(self, step: Int, gap: Int) -> Bool { step.abs() * @run <= @rise * gap }
 
 // The grid has its own copy of each axis, so a table can be looked up by itself. A Calibration
 // keeps those copies equal to the named axes.
@@ -9,6 +17,9 @@ pub data Table {
   speed_axis: Name,
   load_axis: Name,
   grid: Grid,
+  range: Range = Range { low: Cell.min_value(), high: Cell.max_value() },
+  speed_slope: Slope? = none,
+  load_slope: Slope? = none,
   // Counts the edits, so that one conflicts with another session's even if it changed no cell.
   version: Int = 0,
 }
