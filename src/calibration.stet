@@ -2,20 +2,23 @@
 // so one is cheap to copy.
 import ./axis { Axis }
 import ./grid { Grid, is_resampling }
-import ./numbers { Cell, Name, Point }
+import ./numbers { Cell, Margin, Name, Pair, Point }
 import ./rejection { Rejection }
 import ./table { Table }
 
 // These quotas bound the server's memory, and the work of one request.
 const max_axes = 1_000
 const max_tables = 1_000
+const max_limits = 1_000
 
 pub type Calibration {
   pub readonly axes: Map<Name, Axis> = Map(),
   pub readonly tables: Map<Name, Frozen<Table>> = Map(),
+  pub readonly limits: Map<Pair, Margin> = Map(),
 }
   // Every table is on the current points of the axes that it names.
   claim every _, table in @tables { is_on_axes(table, @axes) }
+  claim every pair, _ in @limits { @tables.has(pair.lower) and @tables.has(pair.upper) }
 
 fn is_on_axes(table: Table, axes: Map<Name, Axis>) -> Bool {
   axes.get(table.speed_axis) == table.grid.speeds and axes.get(table.load_axis) == table.grid.loads
@@ -27,17 +30,29 @@ pub fn Calibration.empty() -> Calibration { Calibration {} }
 pub fn Calibration.new(
   take axes: Map<Name, Axis>,
   take tables: Map<Name, Frozen<Table>>,
+  take limits: Map<Pair, Margin>,
 ) -> Calibration {
   claim if succeeds {
-    identical(result.axes, axes) and identical(result.tables, tables)
+    identical(result.axes, axes)
+      and identical(result.tables, tables)
+      and identical(result.limits, limits)
   }
 
-  if axes.size > max_axes or tables.size > max_tables { fail Rejection.full }
+  if axes.size > max_axes or tables.size > max_tables or limits.size > max_limits {
+    fail Rejection.full
+  }
+
   for name, table in tables {
     if not is_on_axes(table, axes) { fail Rejection.conflict(:table(name)) }
   }
 
-  Calibration { axes, tables }
+  for pair, _ in limits {
+    if not tables.has(pair.lower) or not tables.has(pair.upper) {
+      fail Rejection.conflict(:limit(pair))
+    }
+  }
+
+  Calibration { axes, tables, limits }
 }
 
 pub fn Calibration.axis(self, name: Name) -> read Axis {
@@ -113,4 +128,12 @@ pub fn Calibration.move_point(edit self, axis_name: Name, from: Point, to: Point
 
   self = Calibration { ..self, axes, tables }
   @tables.count((_, table) => table.uses_axis(axis_name))
+}
+
+pub fn Calibration.set_limit(edit self, pair: Pair, margin: Margin) {
+  if not @tables.has(pair.lower) { fail Rejection.missing(:table(pair.lower)) }
+  if not @tables.has(pair.upper) { fail Rejection.missing(:table(pair.upper)) }
+  if pair.lower == pair.upper { fail Rejection.bad }
+  if @limits.size >= max_limits and not @limits.has(pair) { fail Rejection.full }
+  @limits[pair] = margin
 }

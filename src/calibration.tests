@@ -17,13 +17,33 @@ test "a new part needs a free name, and a table needs its axes" {
 test "a table can't be put together with other points than its own" {
   var axes = copy sample().axes
   axes["rpm"] = Axis(:speed, [1000, 2500, 4000])
-  expect Calibration(axes, sample().tables) fails :conflict(:table("spark"))
+  expect Calibration(axes, sample().tables, Map()) fails :conflict(:table("spark"))
 }
 
-test "there's a quota on axes and on tables" {
+test "a limit needs two different tables" {
+  var calibration = sample()
+  expect calibration.set_limit(Pair { lower: "spark", upper: "spark" }, 0) fails :bad
+  expect calibration.set_limit(Pair { lower: "spark", upper: "knock" }, 0) fails :missing(
+    :table("knock")
+  )
+  expect calibration.set_limit(Pair { lower: "idle", upper: "spark" }, 0) fails :missing(
+    :table("idle")
+  )
+}
+
+test "there's a quota on axes, on tables and on limits" {
   var calibration = sample()
   for i in 2..max_axes { calibration.add_axis("axis{i}", Axis(:speed, [1, 2])) }
   for i in 1..max_tables { calibration.add_table("table{i}", "rpm", "map", [0]) }
   expect calibration.add_axis("extra", Axis(:speed, [1, 2])) fails :full
   expect calibration.add_table("extra", "rpm", "map", [0]) fails :full
+
+  for i in 1..max_limits {
+    calibration.set_limit(Pair { lower: "spark", upper: "table{i}" }, 0)
+  }
+
+  last = Pair { lower: "table1", upper: "table2" }
+  calibration.set_limit(last, 0)
+  expect calibration.set_limit(last, 1) succeeds
+  expect calibration.set_limit(Pair { lower: "table1", upper: "table3" }, 0) fails :full
 }

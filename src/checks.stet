@@ -1,6 +1,7 @@
 // The checks that a change has to pass before it's committed. A session's draft may break them.
 import ./calibration { Calibration }
 import ./grid { Grid }
+import ./limit
 import ./numbers { Name }
 import ./rejection { Violation }
 import ./table { Range, Slope, Table }
@@ -8,7 +9,11 @@ import ./table { Range, Slope, Table }
 // ## What a sound calibration is
 
 pub spec fn is_sound(calibration: Calibration) -> Bool {
-  every _, table in calibration.tables { keeps_own_rules(table) }
+  (every _, table in calibration.tables { keeps_own_rules(table) })
+    and every pair, margin in calibration.limits {
+      (lower, upper) = (calibration.tables[pair.lower], calibration.tables[pair.upper])
+      limit.holds_on_grid_lines(lower.grid, upper.grid, margin)
+    }
 }
 
 pub spec fn keeps_own_rules(table: Table) -> Bool {
@@ -45,6 +50,16 @@ pub fn find_violations(before: Calibration, after: Calibration) -> List<Violatio
   var found = List<Violation>()
   for name, table in after.tables {
     if before.tables.get(name) != table { found.append(check_table(name, table)) }
+  }
+
+  for pair, margin in after.limits {
+    (lower, upper) = (after.tables[pair.lower], after.tables[pair.upper])
+    is_unchanged = before.limits.get(pair) == margin
+      and before.tables.get(pair.lower) == lower
+      and before.tables.get(pair.upper) == upper
+    if not is_unchanged and limit.find_excess(lower.grid, upper.grid, margin) is some(excess) {
+      found.push(:limit(pair, excess.at, excess.amount))
+    }
   }
 
   found

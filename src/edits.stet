@@ -2,7 +2,7 @@
 import ./axis { Axis, Quantity }
 import ./calibration { Calibration }
 import ./grid { Grid }
-import ./numbers { Cell, Name, Point }
+import ./numbers { Cell, Margin, Name, Pair, Point }
 import ./regions { Factor, Region }
 import ./rejection { Rejection }
 import ./table { Range, Slope, Table }
@@ -16,6 +16,7 @@ pub type Edit =
   | move(axis: Name, from: Point, to: Point)
   | set_range(table: Name, range: Range)
   | set_slope(table: Name, along: Quantity, slope: Slope?)
+  | set_limit(pair: Pair, margin: Margin)
 
 // Returns the reply.
 pub fn apply(edit draft: Calibration, command: Edit) -> Text {
@@ -49,6 +50,10 @@ pub fn apply(edit draft: Calibration, command: Edit) -> Text {
         :load => Table { ..table, load_slope: slope }
       })
 
+      "OK"
+    }
+    :set_limit(pair, margin) => {
+      draft.set_limit(pair, margin)
       "OK"
     }
   }

@@ -196,6 +196,35 @@ test "a move is refused if rounding makes a resampled table too steep" {
   })
 }
 
+test "two changes that each keep a limit, but break it together, aren't both committed" {
+  with_server(() => {
+    set_up()
+    send_all("owner", ["BEGIN", "LIMIT spark knock 5", "COMMIT"])
+    send_all("ann", ["BEGIN", "SET spark 4000 200 315"])
+    send_all("bo", ["BEGIN", "SET knock * * 305"])
+    for client in ["ann", "bo"] { expect send(client, "CHECK") == "LIST 0" }
+    replies = simulate(only: [], () => tasks.map_index(2, i => send(["ann", "bo"][i], "COMMIT")))
+    expect replies.sorted() == ["ERR limit spark knock 4000 200 15", "OK 3"]
+  })
+}
+
+test "a move is refused if it takes away the peak of a table that limits another" {
+  with_server(() => {
+    set_up()
+    send_all("owner", [
+      "BEGIN",
+      "SET fuel * * 0 400 0 400",
+      "TABLE cap rpm map 400",
+      "SET cap 1000 * 0",
+      "LIMIT fuel cap 0",
+      "COMMIT",
+    ])
+    expect send("ann", "RULES cap") == "LIST 2\nrange -2147483648 2147483647\nlimit fuel cap 0"
+    send_all("ann", ["BEGIN", "MOVE rpm 4000 6000", "MOVE rpm 2000 5500"])
+    expect send("ann", "COMMIT") == "ERR limit fuel cap 5000 200 45"
+  })
+}
+
 fn view(connection: Str) -> List<Text> {
   ["AXES", "SHOW spark", "SHOW knock"].map(request => send(connection, request))
 }

@@ -9,6 +9,7 @@ pub fn merge(base: Calibration, mine: Calibration, theirs: Calibration) -> Calib
   claim if succeeds {
     keeps_changes(base.axes, mine.axes, theirs.axes, result.axes)
       and keeps_changes(base.tables, mine.tables, theirs.tables, result.tables)
+      and keeps_changes(base.limits, mine.limits, theirs.limits, result.limits)
   }
 
   // An axis change conflicts with concurrent edits to any table using it, whichever comes first.
@@ -24,10 +25,15 @@ pub fn merge(base: Calibration, mine: Calibration, theirs: Calibration) -> Calib
     fail Rejection.conflict(:table(name))
   }
 
+  if find_clash(base.limits, mine.limits, theirs.limits) is some(pair) {
+    fail Rejection.conflict(:limit(pair))
+  }
+
   // This also finds a table that one side made on an axis which the other side changed.
   Calibration(
     combine(base.axes, mine.axes, theirs.axes),
     combine(base.tables, mine.tables, theirs.tables),
+    combine(base.limits, mine.limits, theirs.limits),
   )
 }
 

@@ -11,6 +11,11 @@ pub type Cell = i32
 
 pub type Name = Text where is_name(it)
 
+// The two tables of a limit, and how far `lower` has to stay below `upper`.
+pub data Pair { lower: Name, upper: Name }
+pub Pair is Ordered
+pub type Margin = Cell
+
 fn is_name(text: Str) -> Bool {
   1 <= text.size <= 64 and text.bytes.all(c => c is 'a'..='z' | 'A'..='Z' | '0'..='9' | '_' | '-')
 }

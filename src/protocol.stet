@@ -1,7 +1,7 @@
 // Parses a line into a request. README.md lists the commands.
 import ./axis { Axis, Quantity }
 import ./edits { Edit }
-import ./numbers { Cell, Name, Point }
+import ./numbers { Cell, Name, Pair, Point }
 import ./queries { Query }
 import ./regions { Factor, Region, Span }
 import ./rejection { Rejection }
@@ -11,7 +11,7 @@ pub type Request = query(Query) | begin | change(Edit) | check | commit | abort
 
 const commands: List<Text> = [
   "AXES", "TABLES", "SHOW", "LOOKUP", "BEGIN", "COMMIT", "ABORT", "AXIS", "TABLE", "SET", "SCALE",
-  "SMOOTH", "MOVE", "RANGE", "SLOPE", "RULES", "CHECK",
+  "SMOOTH", "MOVE", "RANGE", "SLOPE", "LIMIT", "RULES", "CHECK",
 ]
 
 pub fn parse(line: [u8]) -> Request {
@@ -51,12 +51,18 @@ pub fn parse(line: [u8]) -> Request {
       :change(:set_slope(parse_name(table), parse_quantity(along), none))
     ["SLOPE", table, along, rise, run] =>
       :change(:set_slope(parse_name(table), parse_quantity(along), parse_slope(rise, run)))
+    ["LIMIT", lower, upper, margin] =>
+      :change(:set_limit(parse_pair(lower, upper), parse_cell(margin)))
     [word, ..] if commands.any(command => command == word) => fail Rejection.args
     else => fail Rejection.unknown
   }
 }
 
 fn parse_name(word: Str) -> Name { Name.of(word) else fail Rejection.bad }
+
+fn parse_pair(lower: Str, upper: Str) -> Pair {
+  Pair { lower: parse_name(lower), upper: parse_name(upper) }
+}
 
 fn parse_quantity(word: Str) -> Quantity { Quantity.from_name(word) else fail Rejection.bad }
 

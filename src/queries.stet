@@ -50,6 +50,12 @@ fn rules_of(calibration: Calibration, name: Name) -> List<Text> {
   var lines: List<Text> = ["range {table.range.low} {table.range.high}"]
   if table.speed_slope is some(slope) { lines.push("slope speed {slope.rise} {slope.run}") }
   if table.load_slope is some(slope) { lines.push("slope load {slope.rise} {slope.run}") }
+  for pair in calibration.limits.keys().sorted() {
+    if pair.lower == name or pair.upper == name {
+      lines.push("limit {pair.lower} {pair.upper} {calibration.limits[pair]}")
+    }
+  }
+
   lines
 }
 

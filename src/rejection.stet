@@ -1,14 +1,15 @@
 // Why a request was rejected. The client gets "ERR" and the rejection's words.
 import ./axis { Quantity }
-import ./numbers { Cell, Name, OperatingPoint }
+import ./numbers { Cell, Name, OperatingPoint, Pair }
 
 // A part of a calibration.
-pub type Part = axis(Name) | table(Name)
+pub type Part = axis(Name) | table(Name) | limit(Pair)
 
 // A rule that a calibration breaks, and a place where it does.
 pub type Violation =
   | range(table: Name, at: OperatingPoint, value: Cell)
   | slope(table: Name, along: Quantity, at: OperatingPoint, step: Int)
+  | limit(pair: Pair, at: OperatingPoint, excess: Int)
 
 pub type Rejection =
   | unknown             // There's no such command.
@@ -34,6 +35,7 @@ fn Part.words(self) -> Text {
   match self {
     :axis(name) => "axis {name}"
     :table(name) => "table {name}"
+    :limit(pair) => "limit {pair.lower} {pair.upper}"
   }
 }
 
@@ -41,6 +43,7 @@ pub fn Violation.words(self) -> Text {
   match self {
     :range(table, at, value) => "range {table} {at.speed} {at.load} {value}"
     :slope(table, along, at, step) => "slope {table} {along.name} {at.speed} {at.load} {step}"
+    :limit(pair, at, excess) => "limit {pair.lower} {pair.upper} {at.speed} {at.load} {excess}"
   }
 }
 

@@ -6,7 +6,7 @@ import ./axis { Axis }
 import ./calibration { Calibration }
 import ./checks
 import ./merge { merge }
-import ./numbers { Name }
+import ./numbers { Margin, Name, Pair }
 import ./rejection { Rejection }
 import ./table { Table }
 
@@ -14,6 +14,7 @@ pub type State {
   pub readonly revision: Int = 0,  // The number of commits that have changed anything.
   axes: store.Table<Name, Axis> = store.Table(),
   tables: store.Table<Name, Frozen<Table>> = store.Table(),
+  limits: store.Table<Pair, Margin> = store.Table(),
 }
 
 pub State is store.Tables
@@ -28,7 +29,9 @@ pub State is saved_state.Stored {
 }
 
 fn State.assemble(self) -> Calibration? {
-  Calibration(@axes.all().to_map(), @tables.all().to_map()) catch _ { return none }
+  Calibration(@axes.all().to_map(), @tables.all().to_map(), @limits.all().to_map()) catch _ {
+    return none
+  }
 }
 
 pub fn State.calibration(self) -> Calibration {
@@ -54,6 +57,7 @@ fn State.save(edit self, current: Calibration, next: Calibration) {
 
   save_changes(edit @axes, current.axes, next.axes)
   save_changes(edit @tables, current.tables, next.tables)
+  save_changes(edit @limits, current.limits, next.limits)
   @revision += 1
 }
 

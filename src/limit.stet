@@ -1,0 +1,92 @@
+// A limit that one table places on another: at every operating point, the lower table has to stay
+// at least a margin below the upper one. The two may have different axes.
+import ./axis { Axis, Position }
+import ./grid { Grid }
+import ./numbers { Margin, OperatingPoint, Point }
+
+// `amount` is how far the lower table and its margin pass the upper one, rounded up.
+pub data Excess { at: OperatingPoint, amount: Int }
+
+// This compares the interpolations before they're rounded. Rounded ones could agree at two grid
+// points, and still cross in between.
+pub spec fn holds_at(lower: Grid, upper: Grid, margin: Int, speed: Point, load: Point) -> Bool {
+  opaque
+
+  (lower_across, lower_down) = (lower.speeds.locate(speed), lower.loads.locate(load))
+  (upper_across, upper_down) = (upper.speeds.locate(speed), upper.loads.locate(load))
+  lower_area = lower_across.width * lower_down.width
+  upper_area = upper_across.width * upper_down.width
+  (lower.bilinear(lower_across, lower_down) + margin * lower_area) * upper_area
+    <= upper.bilinear(upper_across, upper_down) * lower_area
+}
+
+pub spec fn holds_on_grid_lines(lower: Grid, upper: Grid, margin: Int) -> Bool {
+  every load in lower.loads.points + upper.loads.points {
+    every speed in lower.speeds.points + upper.speeds.points {
+      holds_at(lower, upper, margin, speed, load)
+    }
+  }
+}
+
+// Returns the first place where the limit is broken. The grid lines of the two tables cut the plane
+// into rectangles. In each one the difference is bilinear, so it's largest at a corner.
+pub fn find_excess(lower: Grid, upper: Grid, margin: Margin) -> Excess? {
+  claim (result is none) == holds_on_grid_lines(lower, upper, margin)
+
+  columns = grid_lines(lower.speeds, upper.speeds)
+  rows = grid_lines(lower.loads, upper.loads)
+  for rows_done, row in rows {
+    invariant every earlier in rows[..rows_done] {
+      every column in columns { holds_at(lower, upper, margin, column.point, earlier.point) }
+    }
+
+    for columns_done, column in columns {
+      invariant every earlier in columns[..columns_done] {
+        holds_at(lower, upper, margin, earlier.point, row.point)
+      }
+
+      if excess_at(lower, upper, margin, column, row) is some(amount) {
+        return Excess { at: OperatingPoint { speed: column.point, load: row.point }, amount }
+      }
+    }
+  }
+
+  none
+}
+
+// A point of either table's axis, and its position on each.
+data GridLine { point: Point, on_lower: Position, on_upper: Position }
+
+spec fn GridLine.is_on(self, lower: Axis, upper: Axis) -> Bool {
+  @on_lower == lower.locate(@point) and @on_upper == upper.locate(@point)
+}
+
+fn grid_lines(lower: Axis, upper: Axis) -> List<GridLine> {
+  claim every line in result {
+    line.is_on(lower, upper) and (lower.points + upper.points).has(line.point)
+  }
+
+  claim every point in lower.points + upper.points {
+    any line in result { line.point == point }
+  }
+
+  points = (lower.points + upper.points.filter(point => not lower.points.has(point))).sorted()
+  points.map(point => GridLine {
+    point,
+    on_lower: lower.locate(point),
+    on_upper: upper.locate(point),
+  })
+}
+
+fn excess_at(lower: Grid, upper: Grid, margin: Margin, column: GridLine, row: GridLine) -> Int? {
+  proved require column.is_on(lower.speeds, upper.speeds), row.is_on(lower.loads, upper.loads)
+
+  claim (result is none) == holds_at(lower, upper, margin, column.point, row.point)
+
+  lower_area = i128(column.on_lower.width * row.on_lower.width)
+  upper_area = i128(column.on_upper.width * row.on_upper.width)
+  excess = (lower.numerator(column.on_lower, row.on_lower) + lower_area * margin) * upper_area
+    - upper.numerator(column.on_upper, row.on_upper) * lower_area
+  if excess <= 0 { return none }
+  Int((excess - 1) / (lower_area * upper_area) + 1)
+}
