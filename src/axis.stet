@@ -52,6 +52,7 @@ pub fn Axis.locate(self, point: Point) -> Position {
   claim result.index + 1 < @points.size
   claim result.width == @points[result.index + 1] - @points[result.index]
   claim @points[result.index] + result.past == point.clamp(@points[0], @points[@points.size - 1])
+  claim result.past < result.width or result.index + 2 == @points.size
 
   last = @points.size - 1
   held = point.clamp(@points[0], @points[last])

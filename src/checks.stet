@@ -2,7 +2,7 @@
 import ./calibration { Calibration }
 import ./grid { Grid }
 import ./limit
-import ./numbers { Name }
+import ./numbers { Name, Pair, Point }
 import ./rejection { Violation }
 import ./table { Range, Slope, Table }
 
@@ -38,6 +38,28 @@ pub spec fn keeps_load_slope(grid: Grid, slope: Slope) -> Bool {
       -slope.rise * gap <= (cell - grid.rows[row - 1][column]) * slope.run <= slope.rise * gap
     }
   }
+}
+
+// Whatever the engine's speed and load, the controller never reads a value that's outside a table's
+// range,
+pub proof fn lookups_keep_ranges(calibration: Calibration, name: Name, speed: Point, load: Point) {
+  require is_sound(calibration), calibration.tables.has(name)
+
+  spec table = calibration.tables[name]
+  claim table.range.low <= table.grid.lookup(speed, load) <= table.range.high
+
+  grid.lookup_is_bounded(table.grid, speed, load, table.range.low, table.range.high)
+}
+
+// or one that passes the limit which another table places on it.
+pub proof fn lookups_keep_limits(calibration: Calibration, pair: Pair, speed: Point, load: Point) {
+  require is_sound(calibration), calibration.limits.has(pair)
+
+  spec lower = calibration.tables[pair.lower].grid
+  spec upper = calibration.tables[pair.upper].grid
+  claim lower.lookup(speed, load) + calibration.limits[pair] <= upper.lookup(speed, load)
+
+  limit.holds_everywhere(lower, upper, calibration.limits[pair], speed, load)
 }
 
 // ## Finding what's broken

@@ -60,7 +60,7 @@ pub fn Grid.operating_point(self, row: Size, column: Size) -> OperatingPoint {
 // ## Lookups
 
 // The value between two others at this position, multiplied by the segment's width.
-spec fn blend(first: Int, second: Int, at: Position) -> Int {
+pub spec fn blend(first: Int, second: Int, at: Position) -> Int {
   first * (at.width - at.past) + second * at.past
 }
 

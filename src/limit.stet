@@ -1,8 +1,10 @@
 // A limit that one table places on another: at every operating point, the lower table has to stay
 // at least a margin below the upper one. The two may have different axes.
+part proofs/limit
+
 import ./axis { Axis, Position }
-import ./grid { Grid }
-import ./numbers { Margin, OperatingPoint, Point }
+import ./grid { Grid, blend }
+import ./numbers { Margin, OperatingPoint, Point, is_rounding }
 
 // `amount` is how far the lower table and its margin pass the upper one, rounded up.
 pub data Excess { at: OperatingPoint, amount: Int }
