@@ -1,5 +1,6 @@
 // What the server keeps for one connection, and the requests that use it. A session's edits stay
 // here until they're committed, so they end with the connection.
+import cores
 import error
 import server/config
 import server/rules
@@ -7,16 +8,23 @@ import ./calibration { Calibration }
 import ./checks
 import ./edits
 import ./merge { merge }
+import ./numbers { Name, OperatingPoint }
 import ./protocol { Request }
 import ./queries
 import ./rejection { Rejection }
+import ./replay { Report, replay }
 import ./state { database }
 
-// `base` is the committed version that the session began from, and `draft` has its edits.
-data Session { base: Calibration, draft: Calibration }
+const max_operating_points = 100_000
+const max_kept_differences = 10_000
+
+// `base` is the committed version that the session began from, and `draft` has its edits. `report`
+// is dropped when the draft or the points change, so a page is never out of date.
+data Session { base: Calibration, draft: Calibration, report: Report? = none }
 
 pub type Client {
   session: Session? = none,
+  points: Set<OperatingPoint> = Set(),
   // The last commit that this client read, which saves putting it together for each lookup.
   committed: Calibration = Calibration.empty(),
   revision: Int = 0,
@@ -43,7 +51,9 @@ pub fn Client.respond(edit self, request: Request) -> Text {
     :change(command) => {
       edit session = @session else fail Rejection.no_session
       if not config.has_memory_for_growth() { fail Rejection.full }
-      edits.apply(edit session.draft, command)
+      reply = edits.apply(edit session.draft, command)
+      session.report = none
+      reply
     }
     :check => {
       @catch_up()
@@ -62,7 +72,47 @@ pub fn Client.respond(edit self, request: Request) -> Text {
       @session = none
       "OK"
     }
+    :add_points(points) => {
+      @add_points(points)
+      "OK {@points.size}"
+    }
+    :clear_points => {
+      @points = Set()
+      @drop_report()
+      "OK"
+    }
+    :replay(tables) => @replay(tables)
+    :page(skip, count) => {
+      session = @session else fail Rejection.no_session
+      report = session.report else fail Rejection.no_replay
+      queries.listing(report.page(skip, count))
+    }
   }
+}
+
+fn Client.add_points(edit self, points: [OperatingPoint]) {
+  fresh = Set.of(points.filter(point => not @points.has(point)))
+  if @points.size + fresh.size > max_operating_points or not config.has_memory_for_growth() {
+    fail Rejection.full
+  }
+
+  @points.add_all(fresh)
+  if not fresh.is_empty() { @drop_report() }
+}
+
+fn Client.drop_report(edit self) {
+  if edit @session is some(session) { session.report = none }
+}
+
+// The largest replay takes seconds, so it runs on a helper thread while other clients are served.
+fn Client.replay(edit self, tables: [Name]) -> Text {
+  edit session = @session else fail Rejection.no_session
+  report = cores.compute(
+    () => replay(session.base, session.draft, tables, @points, max_kept_differences)
+  ) else fail Rejection.busy
+  reply = "OK {report.kept()} {report.total}"
+  session.report = report
+  reply
 }
 
 fn Client.catch_up(edit self) {

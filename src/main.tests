@@ -225,6 +225,23 @@ test "a move is refused if it takes away the peak of a table that limits another
   })
 }
 
+test "a replay compares a draft with the version that it began from, until either input changes" {
+  with_server(() => {
+    set_up()
+    expect send("ann", "POINTS 2000 200 3000 200 2000 600 2000 200") == "OK 3"
+    expect send("ann", "REPLAY") == "ERR no_session"
+    send_all("ann", ["BEGIN", "MOVE rpm 2000 2500"])
+    send_all("bo", ["BEGIN", "SCALE fuel * * 9", "COMMIT"])
+    expect send("ann", "PAGE 0 9") == "ERR no_replay"
+    expect send("ann", "REPLAY") == "OK 1 1"
+    expect send("ann", "PAGE 0 9") == "LIST 1\nspark 2000 200 200 183 -17"
+    expect send("ann", "PAGE 1 9") == "LIST 0"
+
+    send_all("ann", [each("SET knock * * 0", "POINTS 1 1", "CLEAR")])
+    expect send("ann", "PAGE 0 9") == "ERR no_replay"
+  })
+}
+
 fn view(connection: Str) -> List<Text> {
   ["AXES", "SHOW spark", "SHOW knock"].map(request => send(connection, request))
 }

@@ -5,6 +5,7 @@
 pub type Point = Int where 0 <= it <= 65_535
 
 pub data OperatingPoint { speed: Point, load: Point }
+pub OperatingPoint is Ordered
 
 // What a table stores. It's a fixed-point count, such as tenths of a degree.
 pub type Cell = i32

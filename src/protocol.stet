@@ -1,17 +1,29 @@
 // Parses a line into a request. README.md lists the commands.
 import ./axis { Axis, Quantity }
 import ./edits { Edit }
-import ./numbers { Cell, Name, Pair, Point }
+import ./numbers { Cell, Name, OperatingPoint, Pair, Point }
 import ./queries { Query }
 import ./regions { Factor, Region, Span }
 import ./rejection { Rejection }
 import ./table { Range, Slope }
 
-pub type Request = query(Query) | begin | change(Edit) | check | commit | abort
+pub type Request =
+  | query(Query)
+  | begin
+  | change(Edit)
+  | check
+  | commit
+  | abort
+  | add_points(List<OperatingPoint>)
+  | clear_points
+  | replay(tables: List<Name>)
+  | page(skip: Size, count: Size)
+
+const max_page_size = 1_000
 
 const commands: List<Text> = [
   "AXES", "TABLES", "SHOW", "LOOKUP", "BEGIN", "COMMIT", "ABORT", "AXIS", "TABLE", "SET", "SCALE",
-  "SMOOTH", "MOVE", "RANGE", "SLOPE", "LIMIT", "RULES", "CHECK",
+  "SMOOTH", "MOVE", "RANGE", "SLOPE", "LIMIT", "CLEAR", "PAGE", "RULES", "CHECK",
 ]
 
 pub fn parse(line: [u8]) -> Request {
@@ -53,6 +65,10 @@ pub fn parse(line: [u8]) -> Request {
       :change(:set_slope(parse_name(table), parse_quantity(along), parse_slope(rise, run)))
     ["LIMIT", lower, upper, margin] =>
       :change(:set_limit(parse_pair(lower, upper), parse_cell(margin)))
+    ["POINTS", ..] => :add_points(parse_operating_points(words[1..]))
+    ["CLEAR"] => :clear_points
+    ["REPLAY", ..] => :replay(words[1..].map(parse_name))
+    ["PAGE", skip, count] => :page(parse_count(skip), parse_page_size(count))
     [word, ..] if commands.any(command => command == word) => fail Rejection.args
     else => fail Rejection.unknown
   }
@@ -98,6 +114,22 @@ fn parse_factor(word: Str) -> Factor {
 
   Factor.read(word) else fail Rejection.overflow
 }
+
+fn parse_operating_points(words: [Str]) -> List<OperatingPoint> {
+  if words.size % 2 != 0 { fail Rejection.args }
+  List.filled_by(words.size / 2, i => OperatingPoint {
+    speed: parse_point(words[2 * i]),
+    load: parse_point(words[2 * i + 1]),
+  })
+}
+
+fn parse_page_size(word: Str) -> Size {
+  count = parse_count(word)
+  if count > max_page_size { fail Rejection.size }
+  count
+}
+
+fn parse_count(word: Str) -> Size { Size.of(parse_int(word)) else fail Rejection.bad }
 
 fn parse_point(word: Str) -> Point { Point.of(parse_int(word)) else fail Rejection.overflow }
 

@@ -23,6 +23,9 @@ test refusal {
   "SLOPE a speed 1 0"                => "bad"
   "SLOPE a load -1 5"                => "bad"
   "SLOPE a load none"                => "accepted"
+  "POINTS 1 2 3"                     => "args"
+  "PAGE -1 5"                        => "bad"
+  "PAGE 0 1001"                      => "size"
   "SET a * *"                        => "args"
   "SET a 1.. * 0"                    => "bad"
   "SCALE a 1..2 3 -0.000001"         => "accepted"

@@ -27,6 +27,8 @@ pub type Rejection =
   | unsound(Violation)  // The commit would break a rule.
   | no_session          // The command needs a session, and none is open.
   | in_session          // A session is already open.
+  | no_replay           // There has been no replay since the draft or the points last changed.
+  | busy                // The server is stopping, or has too many replays waiting.
   | full                // A quota, or the server's memory, is used up.
   | unsaved             // The change couldn't be saved.
   | uncertain           // The disk failed, and the change may or may not have been saved.
@@ -64,6 +66,8 @@ pub fn Rejection.words(self) -> Text {
     :unsound(violation) => violation.words()
     :no_session => "no_session"
     :in_session => "in_session"
+    :no_replay => "no_replay"
+    :busy => "busy"
     :full => "full"
     :unsaved => "unsaved"
     :uncertain => "uncertain"
