@@ -3,7 +3,7 @@
 import ./axis { Axis }
 import ./grid { Grid, is_resampling }
 import ./numbers { Cell, Margin, Name, Pair, Point }
-import ./rejection { Rejection }
+import ./rejection { Part, Rejection }
 import ./table { Table }
 
 // These quotas bound the server's memory, and the work of one request.
@@ -136,4 +136,32 @@ pub fn Calibration.set_limit(edit self, pair: Pair, margin: Margin) {
   if pair.lower == pair.upper { fail Rejection.bad }
   if @limits.size >= max_limits and not @limits.has(pair) { fail Rejection.full }
   @limits[pair] = margin
+}
+
+// Removes a part that no other part needs.
+pub fn Calibration.drop(edit self, part: Part) {
+  claim if fails { identical(self, old self) }
+
+  match part {
+    :axis(name) => {
+      if not @axes.has(name) { fail Rejection.missing(part) }
+      for user, table in @tables {
+        if table.uses_axis(name) { fail Rejection.in_use(:table(user)) }
+      }
+
+      @axes.swap_remove(name)
+    }
+    :table(name) => {
+      if not @tables.has(name) { fail Rejection.missing(part) }
+      for pair, _ in @limits {
+        if pair.has(name) { fail Rejection.in_use(:limit(pair)) }
+      }
+
+      @tables.swap_remove(name)
+    }
+    :limit(pair) => {
+      if not @limits.has(pair) { fail Rejection.missing(part) }
+      @limits.swap_remove(pair)
+    }
+  }
 }

@@ -50,7 +50,7 @@ pub fn Client.respond(edit self, request: Request) -> Text {
     }
     :change(command) => {
       edit session = @session else fail Rejection.no_session
-      if not config.has_memory_for_growth() { fail Rejection.full }
+      if command is not :drop(_) and not config.has_memory_for_growth() { fail Rejection.full }
       reply = edits.apply(edit session.draft, command)
       session.report = none
       reply

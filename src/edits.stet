@@ -4,7 +4,7 @@ import ./calibration { Calibration }
 import ./grid { Grid }
 import ./numbers { Cell, Margin, Name, Pair, Point }
 import ./regions { Factor, Region }
-import ./rejection { Rejection }
+import ./rejection { Part, Rejection }
 import ./table { Range, Slope, Table }
 
 pub type Edit =
@@ -17,6 +17,7 @@ pub type Edit =
   | set_range(table: Name, range: Range)
   | set_slope(table: Name, along: Quantity, slope: Slope?)
   | set_limit(pair: Pair, margin: Margin)
+  | drop(Part)
 
 // Returns the reply.
 pub fn apply(edit draft: Calibration, command: Edit) -> Text {
@@ -54,6 +55,10 @@ pub fn apply(edit draft: Calibration, command: Edit) -> Text {
     }
     :set_limit(pair, margin) => {
       draft.set_limit(pair, margin)
+      "OK"
+    }
+    :drop(part) => {
+      draft.drop(part)
       "OK"
     }
   }

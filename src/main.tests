@@ -242,6 +242,42 @@ test "a replay compares a draft with the version that it began from, until eithe
   })
 }
 
+test "a part can be dropped once nothing needs it, and stays dropped" {
+  with_server(() => {
+    set_up()
+    send_all("ann", ["BEGIN", "LIMIT fuel knock 0", "COMMIT", "BEGIN"])
+    expect send("ann", "DROP AXIS coarse") == "ERR in_use table fuel"
+    expect send("ann", "DROP TABLE fuel") == "ERR in_use limit fuel knock"
+    drops = ["DROP LIMIT fuel knock", "DROP TABLE fuel", "DROP AXIS coarse"]
+    send_all("ann", drops)
+    expect drops.map(request => send("ann", request))
+      == ["ERR missing limit fuel knock", "ERR missing table fuel", "ERR missing axis coarse"]
+    expect send("ann", "COMMIT") == "OK 3"
+
+    power_loss()
+    start([])
+    expect send("bo", "AXES") == "LIST 2\nmap load 200 600\nrpm speed 1000 2000 4000"
+    expect send("bo", "TABLES") == "LIST 2\nknock rpm map\nspark rpm map"
+  })
+}
+
+test "a drop conflicts with a concurrent use of that part, whichever is committed first" {
+  with_server(() => {
+    set_up()
+    (use, part) = each(
+      ("SET fuel * * 1", "table fuel"),
+      ("LIMIT fuel knock 0", "limit fuel knock"),
+      ("TABLE idle coarse map 0", "table idle"),
+    )
+    send_all("ann", ["BEGIN", "DROP TABLE fuel", "DROP AXIS coarse"])
+    send_all("bo", ["BEGIN", use])
+    (first, second) = each(("ann", "bo"), ("bo", "ann"))
+    expect send(first, "COMMIT") == "OK 2"
+    expect send(second, "CHECK") == "ERR conflict {part}"
+    expect send(second, "COMMIT") == "ERR conflict {part}"
+  })
+}
+
 fn view(connection: Str) -> List<Text> {
   ["AXES", "SHOW spark", "SHOW knock"].map(request => send(connection, request))
 }

@@ -17,6 +17,8 @@ pub data Pair { lower: Name, upper: Name }
 pub Pair is Ordered
 pub type Margin = Cell
 
+pub fn Pair.has(self, table: Name) -> Bool { @lower == table or @upper == table }
+
 fn is_name(text: Str) -> Bool {
   1 <= text.size <= 64 and text.bytes.all(c => c is 'a'..='z' | 'A'..='Z' | '0'..='9' | '_' | '-')
 }

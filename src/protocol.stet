@@ -23,7 +23,7 @@ const max_page_size = 1_000
 
 const commands: List<Text> = [
   "AXES", "TABLES", "SHOW", "LOOKUP", "BEGIN", "COMMIT", "ABORT", "AXIS", "TABLE", "SET", "SCALE",
-  "SMOOTH", "MOVE", "RANGE", "SLOPE", "LIMIT", "CLEAR", "PAGE", "RULES", "CHECK",
+  "SMOOTH", "MOVE", "RANGE", "SLOPE", "LIMIT", "DROP", "CLEAR", "PAGE", "RULES", "CHECK",
 ]
 
 pub fn parse(line: [u8]) -> Request {
@@ -65,6 +65,9 @@ pub fn parse(line: [u8]) -> Request {
       :change(:set_slope(parse_name(table), parse_quantity(along), parse_slope(rise, run)))
     ["LIMIT", lower, upper, margin] =>
       :change(:set_limit(parse_pair(lower, upper), parse_cell(margin)))
+    ["DROP", "AXIS", name] => :change(:drop(:axis(parse_name(name))))
+    ["DROP", "TABLE", name] => :change(:drop(:table(parse_name(name))))
+    ["DROP", "LIMIT", lower, upper] => :change(:drop(:limit(parse_pair(lower, upper))))
     ["POINTS", ..] => :add_points(parse_operating_points(words[1..]))
     ["CLEAR"] => :clear_points
     ["REPLAY", ..] => :replay(words[1..].map(parse_name))

@@ -51,7 +51,7 @@ fn rules_of(calibration: Calibration, name: Name) -> List<Text> {
   if table.speed_slope is some(slope) { lines.push("slope speed {slope.rise} {slope.run}") }
   if table.load_slope is some(slope) { lines.push("slope load {slope.rise} {slope.run}") }
   for pair in calibration.limits.keys().sorted() {
-    if pair.lower == name or pair.upper == name {
+    if pair.has(name) {
       lines.push("limit {pair.lower} {pair.upper} {calibration.limits[pair]}")
     }
   }

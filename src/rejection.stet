@@ -23,6 +23,7 @@ pub type Rejection =
   | no_point            // The axis has no such point.
   | exists(Part)        // That name is taken.
   | missing(Part)       // Nothing has that name.
+  | in_use(Part)        // This part needs the one that was to be dropped.
   | conflict(Part)      // Another commit has changed this part, or one that it depends on.
   | unsound(Violation)  // The commit would break a rule.
   | no_session          // The command needs a session, and none is open.
@@ -62,6 +63,7 @@ pub fn Rejection.words(self) -> Text {
     :no_point => "no_point"
     :exists(part) => "exists {part.words()}"
     :missing(part) => "missing {part.words()}"
+    :in_use(part) => "in_use {part.words()}"
     :conflict(part) => "conflict {part.words()}"
     :unsound(violation) => violation.words()
     :no_session => "no_session"

@@ -69,4 +69,8 @@ fn save_changes<K: store.SavedKey + Key, V: Copy + Owned + Equal>(
   for key, value in next {
     if current.get(key) != value { rows.put(key, value) }
   }
+
+  for key, _ in current {
+    if not next.has(key) { rows.remove(key) }
+  }
 }
