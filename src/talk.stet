@@ -1,5 +1,6 @@
 // Handles one connection: it reads each line, carries it out and sends the reply.
 import net
+import tasks
 import server/listener
 import ./client { Client }
 import ./protocol
@@ -7,10 +8,15 @@ import ./protocol
 const max_line_size = 64 << 10
 
 pub const options: listener.Options = listener.Options {
-  idle_timeout: 1h,
+  idle_timeout: 1h,  // A calibrator may think for a long time with a session open.
   request_read_timeout: 30s,
   shutdown_timeout: 4s,
   files_per_connection: 0,
+  // This covers a session on the largest calibration, with all its operating points. Edited tables
+  // come on top, so each edit asks whether there's memory for it.
+  memory_per_connection: 8 << 20,
+  // Replaying every point through every table takes about 6 s on a fast machine.
+  limits: tasks.Limits { cpu: :per_slice(2m) },
 }
 
 pub fn handle_connection(edit connection: listener.Connection) {

@@ -1,0 +1,121 @@
+#!/usr/bin/env python3
+"""Runs the built server with every quota full, and kills it to see that a commit was kept.
+
+The test runner sets PROGRAM and PORT. An argument sets the number of tables that are replayed.
+"""
+import os
+import socket
+import subprocess
+import sys
+import time
+
+PROGRAM, PORT = os.environ["PROGRAM"], int(os.environ["PORT"])
+AXES = TABLES = LIMITS = 1000
+AXIS_SIZE, POINTS = 64, 100_000
+REPLAYED = int(sys.argv[1]) if len(sys.argv) > 1 else 50
+
+
+class Client:
+    def __init__(self):
+        self.stream = socket.create_connection(("127.0.0.1", PORT), timeout=300).makefile("rw")
+
+    def send(self, *words):
+        self.stream.write(" ".join(map(str, words)) + "\n")
+        self.stream.flush()
+
+    def receive(self):
+        line = self.stream.readline().strip()
+        if line.startswith("LIST "):
+            return [self.stream.readline().strip() for _ in range(int(line[5:]))]
+        return line
+
+    def ask(self, *words):
+        self.send(*words)
+        return self.receive()
+
+    def expect(self, reply, *words):
+        began = time.monotonic()
+        found = self.ask(*words)
+        assert found == reply, f"{words[:4]} gave {found}"
+        if (took := time.monotonic() - began) > 0.1:
+            print(f"{words[0]} took {took:.2f} s")
+
+
+def start():
+    server = subprocess.Popen([PROGRAM, "--port", str(PORT), "--data", "data"], stdout=subprocess.PIPE)
+    assert server.stdout.readline().startswith(b"listening on")
+    return server
+
+
+def fill(client):
+    """Every table shares one load axis, and no limit's two tables have a speed in common."""
+    client.expect("OK 0", "BEGIN")
+    client.expect("OK", "AXIS map load", *range(0, AXIS_SIZE * 1000, 1000))
+    for i in range(AXES - 1):
+        client.expect("OK", f"AXIS rpm{i} speed", *range(i, AXIS_SIZE * 1000, 1000))
+    for i in range(TABLES):
+        base = -2_000_000_000 + i * 1_000_000
+        cells = (base + row * row * 100 + column for row in range(AXIS_SIZE) for column in range(AXIS_SIZE))
+        client.expect("OK", f"TABLE t{i} rpm{i % (AXES - 1)} map", *cells)
+        client.expect("OK", f"SLOPE t{i} speed 1 1000")
+        client.expect("OK", f"SLOPE t{i} load 20 1")
+    for i in range(LIMITS - 1):
+        client.expect("OK", f"LIMIT t{i} t{i + 1} 1000")
+    client.expect("OK", "LIMIT t0 t2 1000")
+    for extra in ["AXIS extra speed 1 2", "TABLE extra rpm0 map 0", "LIMIT t0 t3 0"]:
+        client.expect("ERR full", extra)
+    client.expect("OK 1", "COMMIT")
+
+
+def move_and_replay(client, other):
+    client.expect("OK 1", "BEGIN")
+    client.expect(f"OK {TABLES}", "MOVE map 1000 1500")
+    client.expect("OK 4096", "SMOOTH t999 * *")
+    for first in range(0, POINTS, 5000):
+        pairs = (f"{i // 2} {1000 + i % 2 * 100}" for i in range(first, first + 5000))
+        client.expect(f"OK {first + 5000}", "POINTS", *pairs)
+    client.expect("ERR full", "POINTS 9 9")
+
+    began = time.monotonic()
+    client.send("REPLAY", *(f"t{i}" for i in range(REPLAYED)))
+    other.expect("OK -1999999900", "LOOKUP t0 0 1000")
+    assert client.receive() == f"OK 10000 {REPLAYED * POINTS}"
+    print(f"REPLAY of {REPLAYED} tables took {time.monotonic() - began:.2f} s")
+    lines = [line for skip in range(0, 11_000, 1000) for line in client.ask("PAGE", skip, 1000)]
+    sizes = [abs(int(line.split()[-1])) for line in lines]
+    assert len(set(lines)) == 10_000 and sizes == sorted(sizes, reverse=True)
+
+    client.expect([], "CHECK")
+    client.expect("OK 2", "COMMIT")
+
+
+def race_for_one_table():
+    clients = [Client() for _ in range(50)]
+    for client in clients:
+        client.expect("OK 2", "BEGIN")
+        client.expect("OK 4096", "SCALE t500 * * 1.0001")
+    for client in clients:
+        client.send("COMMIT")
+    replies = sorted(client.receive() for client in clients)
+    assert replies == ["ERR conflict table t500"] * 49 + ["OK 3"], replies
+
+
+server = start()
+try:
+    client = Client()
+    fill(client)
+    move_and_replay(client, Client())
+    race_for_one_table()
+    client.expect("BYE too_long", "POINTS", "1 " * 40_000)
+
+    server.kill()
+    server.wait()
+    server = start()
+    client = Client()
+    client.expect("OK -1999999750", "LOOKUP t0 0 1500")
+    client.expect("OK 3", "BEGIN")
+
+    server.terminate()
+    assert server.wait(30) == 0
+finally:
+    server.kill()
