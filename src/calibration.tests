@@ -36,6 +36,9 @@ test "there's a quota on axes, on tables and on limits" {
   for i in 2..max_axes { calibration.add_axis("axis{i}", Axis(:speed, [1, 2])) }
   for i in 1..max_tables { calibration.add_table("table{i}", "rpm", "map", [0]) }
   expect calibration.add_axis("extra", Axis(:speed, [1, 2])) fails :full
+  var crowded = copy calibration.axes
+  crowded["extra"] = Axis(:speed, [1, 2])
+  expect Calibration(crowded, Map(), Map()) fails :full
   expect calibration.add_table("extra", "rpm", "map", [0]) fails :full
 
   for i in 1..max_limits {

@@ -1,7 +1,7 @@
 // These tests run the real main on a simulated network, disk and clock.
 import tasks
 import server/scenarios {
-  checkpoint, close, set_disk_fault, power_loss, send_sigterm, start, write_bytes,
+  checkpoint, close, set_disk_fault, power_loss, send_sigterm, wait, start, write_bytes,
 }
 
 with scenarios
@@ -275,6 +275,42 @@ test "a drop conflicts with a concurrent use of that part, whichever is committe
     expect send(first, "COMMIT") == "OK 2"
     expect send(second, "CHECK") == "ERR conflict {part}"
     expect send(second, "COMMIT") == "ERR conflict {part}"
+  })
+}
+
+test "two changes to one limit conflict" {
+  with_server(() => {
+    set_up()
+    send_all("ann", ["BEGIN", "LIMIT spark knock 5"])
+    send_all("bo", ["BEGIN", "LIMIT spark knock 0", "COMMIT"])
+    expect send("ann", "COMMIT") == "ERR conflict limit spark knock"
+  })
+}
+
+test "a refused edit says why, and leaves nothing to commit" {
+  with_server(() => {
+    set_up()
+    (request, reason) = each(
+      ("AXIS rpm speed 1 2", "exists axis rpm"),
+      ("TABLE boost map rpm 0", "quantity"),
+      ("SMOOTH spark 1001..1999 *", "empty"),
+      ("SCALE spark * * 10000000", "overflow"),
+      ("MOVE rpm 1500 1600", "no_point"),
+      ("MOVE rpm 4000 65536", "overflow"),
+    )
+    send_all("ann", ["BEGIN"])
+    expect send("ann", request) == "ERR {reason}"
+    expect send("ann", "COMMIT") == "OK 1"
+  })
+}
+
+test "a session lasts through a long pause, but not through an hour's" {
+  with_server(() => {
+    send_all("ann", ["BEGIN"])
+    wait(55m)
+    send_all("ann", ["AXIS rpm speed 1 2"])
+    wait(65m)
+    expect write_bytes("ann", "", 1s).bytes() == "BYE idle\n"
   })
 }
 
