@@ -24,10 +24,6 @@ pub fn Axis.new(quantity: Quantity, points: [Point]) -> Axis {
 
   if not (2 <= points.size <= max_points) { fail Rejection.size }
   for next in 1..points.size {
-    invariant every j in 0..next {
-      every i in 0..j { points[i] < points[j] }
-    }
-
     if points[next - 1] >= points[next] { fail Rejection.order }
   }
 

@@ -6,14 +6,6 @@ pub proof fn lookup_is_exact_on_the_grid(grid: Grid, row: Size, column: Size) {
   require row < grid.loads.points.size, column < grid.speeds.points.size
 
   claim grid.lookup(grid.speeds.points[column], grid.loads.points[row]) == grid.rows[row][column]
-
-  across = grid.speeds.locate(grid.speeds.points[column])
-  down = grid.loads.locate(grid.loads.points[row])
-  prove (across.index == column and across.past == 0)
-    or (across.index + 1 == column and across.past == across.width)
-  prove (down.index == row and down.past == 0)
-    or (down.index + 1 == row and down.past == down.width)
-  prove grid.bilinear(across, down) == grid.rows[row][column] * (across.width * down.width)
 }
 
 // No lookup leaves the range of the table's cells.
@@ -40,13 +32,7 @@ proof fn rounding_is_bounded(
   claim low <= value <= high
 
   (column, row) = (across.index, down.index)
-  near = blend(grid.rows[row][column], grid.rows[row][column + 1], across)
-  far = blend(grid.rows[row + 1][column], grid.rows[row + 1][column + 1], across)
   blend_is_bounded(grid.rows[row][column], grid.rows[row][column + 1], across, low, high)
-  blend_is_bounded(grid.rows[row + 1][column], grid.rows[row + 1][column + 1], across, low, high)
-  blend_is_bounded(near, far, down, low * across.width, high * across.width)
-  area = across.width * down.width
-  prove low * area <= grid.bilinear(across, down) <= high * area
 }
 
 proof fn blend_is_bounded(first: Int, second: Int, at: Position, low: Int, high: Int) {

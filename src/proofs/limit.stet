@@ -42,10 +42,6 @@ proof fn rounding_keeps_order(
   require (low_sum + margin * low_area) * high_area <= high_sum * low_area
 
   claim low + margin <= high
-
-  mul_monotonic((2 * low - 1) * low_area, 2 * low_sum, high_area)
-  mul_monotonic(2 * high_sum + 1, (2 * high + 1) * high_area, low_area)
-  prove (2 * (low + margin) - 1) * (low_area * high_area) < (2 * high + 1) * (low_area * high_area)
 }
 
 // ## Surfaces as curves
@@ -185,9 +181,7 @@ proof fn curve_stays_below(lower: Axis, low: [Int], upper: Axis, high: [Int], at
   } else if right == 65_536 {
     // and after their last.
     prove lower.locate(at) == lower.locate(left) and upper.locate(at) == upper.locate(left)
-    prove is_below(lower, low, upper, high, left)
   } else {
-    prove is_below(lower, low, upper, high, left) and is_below(lower, low, upper, high, right)
     stays_below_between(lower, low, upper, high, left, at, right)
   }
 }
@@ -270,10 +264,4 @@ proof fn equal_fractions_keep_order(
   require low.0 * high.1 <= high.0 * low.1
 
   claim same_low.0 * same_high.1 <= same_high.0 * same_low.1
-
-  mul_monotonic(low.0 * high.1, high.0 * low.1, same_low.1 * same_high.1)
-  multiply_both_sides(same_low.0 * low.1, low.0 * same_low.1, high.1 * same_high.1)
-  multiply_both_sides(same_high.0 * high.1, high.0 * same_high.1, low.1 * same_low.1)
-  prove (same_low.0 * same_high.1) * (low.1 * high.1)
-    <= (same_high.0 * same_low.1) * (low.1 * high.1)
 }
