@@ -14,3 +14,18 @@ SPEC.md is a short brief. These are the choices that its owner is most likely to
 5. A value that overflows is refused, never wrapped or clamped, and a refused request changes nothing.
 6. Nothing is committed that breaks a range, a slope or a limit that one table places on another.
 7. A commit is saved whole or not at all, and one that was confirmed survives a crash.
+
+## Other rules that a user would notice
+- A limit is compared before rounding, so it can refuse two tables that are less than a count apart even if every rounded lookup would pass. Its margin may be negative, and a table can't limit itself.
+- Rules are checked against the latest commit, and not the version that a session began from. So a commit can be refused for someone else's change to a limiting table, which the session's own reads don't show.
+- Each broken rule is reported once, at its first place by load and then speed.
+- Any edit to a table or its range or slopes counts for conflicts, even if it changes no value. A limit counts only if its margin changes.
+- Each `MOVE` resamples the draft as it then is, so moving a point back doesn't restore what was lost. An end point that moves outward keeps its values.
+- Smoothing weighs neighbors by distance, which is 1:2:1 on an even axis and leaves a plane unchanged on any. An edge cell is smoothed only along its edge, so a corner never changes.
+- A region with no cells is refused.
+- A commit that changes nothing keeps the revision.
+- A replay leaves out tables that the session made or dropped, and counts a repeated operating point once. Differences are ranked by their size in counts, and ties by table, speed and load.
+- A replay's pages are dropped when the draft or the points change. The points outlast a session, but not the connection.
+- The quotas are 1,000 each of axes, tables and limits, 100,000 operating points for a connection, and 64 KiB for a line.
+- A line that isn't a command closes the connection, unless a session is open.
+- The server sends `BYE` and a reason before it closes a connection for an hour's silence, a line that's too long, a lack of room or a shutdown. An open session is then lost.

@@ -1,2 +1,109 @@
 # Calibration server
-A TCP server for editing the lookup tables of a made-up engine controller.
+A TCP server for editing the lookup tables of a made-up engine controller. Tables are indexed by speed and load, and may share their axes. In a session you scale regions, smooth cells or move an axis point, which resamples every table on that axis. You can then replay operating points through the old and new versions to see what changed most. A commit is checked as a whole, and saved to disk before it's confirmed.
+
+    stet build
+    tmp/main --port 7000 --data data
+
+It listens on 127.0.0.1 only, and has no sign-in.
+
+## A first session
+Connect with a line client, such as `nc 127.0.0.1 7000`, and type the lines marked `>`.
+
+    > BEGIN
+    OK 0
+    > AXIS rpm speed 1000 2000 4000
+    OK
+    > AXIS map load 200 600
+    OK
+    > TABLE spark rpm map 100 200 300 50 120 260
+    OK
+    > TABLE knock rpm map 320
+    OK
+    > LIMIT spark knock 10
+    OK
+    > COMMIT
+    OK 1
+    > BEGIN
+    OK 1
+    > MOVE rpm 2000 2500
+    OK 2
+    > SCALE spark 2500..4000 * 1.05
+    OK 4
+    > POINTS 2000 200 3000 400 4000 200
+    OK 3
+    > REPLAY
+    OK 3 3
+    > PAGE 0 2
+    LIST 2
+    spark 4000 200 300 315 15
+    spark 3000 400 220 231 11
+    > COMMIT
+    ERR limit spark knock 4000 200 5
+    > SET spark 4000 200 310
+    OK 1
+    > COMMIT
+    OK 2
+
+## The protocol
+A request is one line of words. The reply is `OK …`, `ERR reason …`, or `LIST n` followed by n lines. A refused request changes nothing and leaves the session open, so a script should read each reply before it sends `COMMIT`.
+
+Speeds and loads are integers from 0 to 65,535, and cells are signed 32-bit integers, in fixed-point units of your choice. A name has up to 64 letters, digits, `_` and `-`. A lookup interpolates bilinearly, and holds the edge value beyond an axis's ends. Lookups, scaling and smoothing round once, to the nearest integer, and a tie goes up.
+
+| Reading | Reply. In a session it's about the draft, and otherwise the latest commit |
+|-|-|
+| `AXES` | a line for each axis: its name, `speed` or `load`, and its points |
+| `TABLES` | a line for each table: its name and its two axes |
+| `SHOW table` | a line of speeds, and then a line for each load with its cells |
+| `RULES table` | its range, its slopes and the limits that it's part of |
+| `LOOKUP table speed load` | `OK value` |
+
+| Sessions | |
+|-|-|
+| `BEGIN` | starts a draft of the latest commit, and gives that one's revision |
+| `CHECK` | lists every rule that a commit would break now, or reports its conflict |
+| `COMMIT` | merges the draft with others' commits, checks it, saves it and gives the new revision |
+| `ABORT` | discards the draft, as closing the connection does |
+
+| Edits, in a session | |
+|-|-|
+| `AXIS name speed\|load point…` | makes an axis of 2 to 64 increasing points |
+| `TABLE name speed-axis load-axis value…` | makes a table from one value, or one for each cell, a load at a time |
+| `SET table speeds loads value…` | sets a region in the same way |
+| `SCALE table speeds loads factor` | multiplies a region by a decimal of up to six places |
+| `SMOOTH table speeds loads` | replaces each cell of a region with a weighted mean of the 3 by 3 around it |
+| `MOVE axis from to` | moves a point between its neighbors, and gives the number of tables resampled |
+| `RANGE table low high` | limits the table's values |
+| `SLOPE table speed\|load rise run` | allows a change of at most `rise`, up or down, for each `run` units of that axis. `none` in place of the numbers removes it |
+| `LIMIT lower upper margin` | keeps `lower` at least `margin` below `upper` at every operating point, even if their axes differ |
+| `DROP AXIS name`, `DROP TABLE name`, `DROP LIMIT lower upper` | removes a part that nothing else needs |
+
+A region's `speeds` and `loads` are each `*`, one point such as `2000`, or a span such as `1500..4000` that includes its ends. The reply has the number of cells in it.
+
+| Replay | |
+|-|-|
+| `POINTS speed load …` | adds operating points to the connection's set, and gives its size. `CLEAR` empties it |
+| `REPLAY [table…]` | compares the draft with the version that it began from, and replies `OK kept total`. It keeps the largest 10,000 of the lookups that differ |
+| `PAGE skip count` | up to 1,000 of those, largest first, as `table speed load old new difference` |
+
+A commit can be refused with one of these. src/rejection.stet explains every other reason.
+
+| `ERR …` | |
+|-|-|
+| `conflict axis\|table\|limit name…` | Someone else has committed a change to a part that you changed, or one of you moved an axis of a table that the other edited or made. Abort, and begin again. |
+| `range table speed load value` | That cell is out of range. |
+| `slope table speed\|load speed load step` | The step to that cell from the one before it is too steep. |
+| `limit lower upper speed load excess` | The lower table is too high there, by `excess` rounded up. |
+| `unsaved`, `uncertain` | The disk failed. After `uncertain`, or no reply, the commit may or may not have been saved, so look at the tables. |
+
+## What's proved, and what's tested
+Proved, for every input:
+- An axis always increases strictly. Every table matches its axes in size, and is on their current points.
+- A lookup at a grid point returns exactly the stored integer. Any lookup is the nearest integer to the interpolation, and can't overflow.
+- After a move, each cell of each table on that axis is what the old table gave at the cell's operating point. Cells that didn't move keep their values, and other tables are untouched.
+- Setting, scaling and smoothing leave the cells outside the region alone. A scaled cell is the nearest integer to the exact product, so it's never wrapped or clamped. A refused edit leaves the draft as it was.
+- A merge that succeeds loses neither side's changes, and never joins one side's axis change with the other's edit to a table on that axis.
+- If the last commit kept its ranges, slopes and limits, so does the next, and the check refuses only a calibration that breaks one. Then no lookup, at any speed and load, leaves a range or passes a limit.
+
+Checked on every commit: the rows about to be saved agree with each other.
+
+The rest is only tested. That includes parsing and replies, the values that `SET` and `SMOOTH` store, the ranking of a replay, that a commit goes through the merge and independent sessions do merge, and that a commit is saved whole and survives a crash. The tests compare the server with a plain model, race sessions, simulate disk faults, and run the built server with every quota full.
