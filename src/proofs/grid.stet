@@ -31,8 +31,13 @@ proof fn rounding_is_bounded(
 
   claim low <= value <= high
 
+  // Each of the two rows is bounded, and so is the blend of them.
   (column, row) = (across.index, down.index)
+  near = blend(grid.rows[row][column], grid.rows[row][column + 1], across)
+  far = blend(grid.rows[row + 1][column], grid.rows[row + 1][column + 1], across)
   blend_is_bounded(grid.rows[row][column], grid.rows[row][column + 1], across, low, high)
+  blend_is_bounded(grid.rows[row + 1][column], grid.rows[row + 1][column + 1], across, low, high)
+  blend_is_bounded(near, far, down, low * across.width, high * across.width)
 }
 
 proof fn blend_is_bounded(first: Int, second: Int, at: Position, low: Int, high: Int) {
