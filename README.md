@@ -106,4 +106,4 @@ Proved, for every input:
 
 Checked on every commit: the rows about to be saved agree with each other.
 
-The rest is only tested. That includes parsing and replies, the values that `SET` and `SMOOTH` store, the ranking of a replay, that a commit goes through the merge and independent sessions do merge, and that a commit is saved whole and survives a crash. The tests compare the server with a plain model, race sessions, simulate disk faults, and run the built server with every quota full.
+The rest is only tested. That includes parsing and replies, that each command calls the right function, the values that `SET` and `SMOOTH` store, the ranking of a replay, that a commit goes through the merge and independent sessions do merge, and that a commit is saved whole and survives a crash. The tests compare the server with a plain model, race sessions, simulate disk faults, and run the built server with every quota full.
