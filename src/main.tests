@@ -326,7 +326,10 @@ test "whatever fails, an axis and its tables are saved together, and a confirmed
     before = view("owner")
     send_all("ann", ["BEGIN", "MOVE rpm 2000 2500"])
     after = view("ann")
-    reply = simulate(() => send("ann", "COMMIT"))
+    received = simulate(() => send("ann", "COMMIT"))
+
+    // One of the faults is a shutdown, whose notice comes after the reply or in its place.
+    reply = received.trim_suffix("BYE shutdown").trim_end()
 
     found = view("reader")
     if reply == "OK 2" {
