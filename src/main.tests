@@ -331,6 +331,9 @@ test "whatever fails, an axis and its tables are saved together, and a confirmed
     // One of the faults is a shutdown, whose notice comes after the reply or in its place.
     reply = received.trim_suffix("BYE shutdown").trim_end()
 
+    // A commit whose connection was reset may still be on its way to the disk, so the reader needs
+    // a session to see just one version.
+    send_all("reader", ["BEGIN"])
     found = view("reader")
     if reply == "OK 2" {
       expect found == after
