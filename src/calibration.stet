@@ -15,10 +15,14 @@ pub type Calibration {
   pub readonly axes: Map<Name, Axis> = Map(),
   pub readonly tables: Map<Name, Frozen<Table>> = Map(),
   pub readonly limits: Map<Pair, Margin> = Map(),
+  // The highest version that any table has had. It outlasts a dropped table, so that one which is
+  // made again can't be taken for the original.
+  pub readonly last_version: Int = 0,
 }
   // Every table is on the current points of the axes that it names.
   claim every _, table in @tables { is_on_axes(table, @axes) }
   claim every pair, _ in @limits { @tables.has(pair.lower) and @tables.has(pair.upper) }
+  claim every _, table in @tables { table.version <= @last_version }
 
 fn is_on_axes(table: Table, axes: Map<Name, Axis>) -> Bool {
   axes.get(table.speed_axis) == table.grid.speeds and axes.get(table.load_axis) == table.grid.loads
@@ -26,11 +30,13 @@ fn is_on_axes(table: Table, axes: Map<Name, Axis>) -> Bool {
 
 pub fn Calibration.empty() -> Calibration { Calibration {} }
 
-// Puts parts together, if they agree with each other.
+// Puts parts together, if they agree with each other. Versions up to `used_version` won't be given
+// out again, even if none of these tables has them.
 pub fn Calibration.new(
   take axes: Map<Name, Axis>,
   take tables: Map<Name, Frozen<Table>>,
   take limits: Map<Pair, Margin>,
+  used_version: Int,
 ) -> Calibration {
   claim if succeeds {
     identical(result.axes, axes)
@@ -42,8 +48,10 @@ pub fn Calibration.new(
     fail Rejection.full
   }
 
+  var last_version = used_version
   for name, table in tables {
     if not is_on_axes(table, axes) { fail Rejection.conflict(:table(name)) }
+    last_version = max(last_version, table.version)
   }
 
   for pair, _ in limits {
@@ -52,7 +60,7 @@ pub fn Calibration.new(
     }
   }
 
-  Calibration { axes, tables, limits }
+  Calibration { axes, tables, limits, last_version }
 }
 
 pub fn Calibration.axis(self, name: Name) -> read Axis {
@@ -79,14 +87,16 @@ pub fn Calibration.add_table(
   if @tables.has(name) { fail Rejection.exists(:table(name)) }
   if @tables.size >= max_tables { fail Rejection.full }
   grid = Grid(@axis(speed_axis), @axis(load_axis), values)
-  @tables[name] = Frozen.of(Table { speed_axis, load_axis, grid })
+  @last_version += 1
+  @tables[name] = Frozen.of(Table { speed_axis, load_axis, grid, version: @last_version })
 }
 
 // Replaces a table with an edited copy, which has to be on the same axes.
 pub fn Calibration.update_table(edit self, name: Name, take edited: Table) {
   require @tables.has(name), is_on_axes(edited, @axes)
 
-  edited.version += 1
+  @last_version += 1
+  edited.version = @last_version
   @tables[name] = Frozen.of(edited)
 }
 
@@ -116,17 +126,18 @@ pub fn Calibration.move_point(edit self, axis_name: Name, from: Point, to: Point
   moved = @axis(axis_name).with_point_moved(from, to)
   var axes = copy @axes, tables = Map<Name, Frozen<Table>>()
   axes[axis_name] = moved
+  version = @last_version + 1
   for name, table in @tables {
     invariant every _, done in tables { is_on_axes(done, axes) }
 
     tables[name] = if table.uses_axis(axis_name) {
-      Frozen.of(table.on_moved_axis(axis_name, moved))
+      Frozen.of(table.on_moved_axis(axis_name, moved, version))
     } else {
       table
     }
   }
 
-  self = Calibration { ..self, axes, tables }
+  self = Calibration { ..self, axes, tables, last_version: version }
   @tables.count((_, table) => table.uses_axis(axis_name))
 }
 

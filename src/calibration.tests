@@ -17,7 +17,7 @@ test "a new part needs a free name, and a table needs its axes" {
 test "a table can't be put together with other points than its own" {
   var axes = copy sample().axes
   axes["rpm"] = Axis(:speed, [1000, 2500, 4000])
-  expect Calibration(axes, sample().tables, Map()) fails :conflict(:table("spark"))
+  expect Calibration(axes, sample().tables, Map(), 0) fails :conflict(:table("spark"))
 }
 
 test "a limit needs two different tables" {
@@ -38,7 +38,7 @@ test "there's a quota on axes, on tables and on limits" {
   expect calibration.add_axis("extra", Axis(:speed, [1, 2])) fails :full
   var crowded = copy calibration.axes
   crowded["extra"] = Axis(:speed, [1, 2])
-  expect Calibration(crowded, Map(), Map()) fails :full
+  expect Calibration(crowded, Map(), Map(), 0) fails :full
   expect calibration.add_table("extra", "rpm", "map", [0]) fails :full
 
   for i in 1..max_limits {

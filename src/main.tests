@@ -114,6 +114,35 @@ test "edits to one table conflict, even if one leaves its cells as they were" {
   })
 }
 
+test "making a table again as it was conflicts with an edit to it, whichever is committed first" {
+  with_server(() => {
+    set_up()
+    send_all("ann", ["BEGIN", "DROP TABLE knock", "TABLE knock rpm map 320"])
+    send_all("bo", ["BEGIN", each("SET knock * * 400", "MOVE rpm 2000 2500", "DROP TABLE knock")])
+    (first, second) = each(("ann", "bo"), ("bo", "ann"))
+    expect send(first, "COMMIT") == "OK 2"
+    expect send(second, "COMMIT") == "ERR conflict table knock"
+  })
+}
+
+test "an edit conflicts with a table that one commit dropped and another made again as it was" {
+  with_server(() => {
+    set_up()
+    send_all("ann", ["BEGIN", "SET fuel * * 0"])
+    send_all("bo", ["BEGIN", "DROP TABLE fuel", "COMMIT"])
+    send_all("bo", ["BEGIN", "TABLE fuel coarse map 10 20 30 40", "COMMIT"])
+    expect send("ann", "COMMIT") == "ERR conflict table fuel"
+  })
+}
+
+test "a table that's made and dropped in one session leaves nothing to commit" {
+  with_server(() => {
+    set_up()
+    send_all("ann", ["BEGIN", "TABLE boost rpm map 0", "DROP TABLE boost"])
+    expect send("ann", "COMMIT") == "OK 1"
+  })
+}
+
 test "moving a point resamples every table on that axis, and no other" {
   with_server(() => {
     set_up()

@@ -34,6 +34,7 @@ pub fn merge(base: Calibration, mine: Calibration, theirs: Calibration) -> Calib
     combine(base.axes, mine.axes, theirs.axes),
     combine(base.tables, mine.tables, theirs.tables),
     combine(base.limits, mine.limits, theirs.limits),
+    theirs.last_version,
   )
 }
 

@@ -15,6 +15,7 @@ pub type State {
   axes: store.Table<Name, Axis> = store.Table(),
   tables: store.Table<Name, Frozen<Table>> = store.Table(),
   limits: store.Table<Pair, Margin> = store.Table(),
+  last_version: Int = 0,
 }
 
 pub State is store.Tables
@@ -29,9 +30,8 @@ pub State is saved_state.Stored {
 }
 
 fn State.assemble(self) -> Calibration? {
-  Calibration(@axes.all().to_map(), @tables.all().to_map(), @limits.all().to_map()) catch _ {
-    return none
-  }
+  (axes, tables, limits) = (@axes.all().to_map(), @tables.all().to_map(), @limits.all().to_map())
+  Calibration(axes, tables, limits, @last_version) catch _ { return none }
 }
 
 pub fn State.calibration(self) -> Calibration {
@@ -58,6 +58,7 @@ fn State.save(edit self, current: Calibration, next: Calibration) {
   save_changes(edit @axes, current.axes, next.axes)
   save_changes(edit @tables, current.tables, next.tables)
   save_changes(edit @limits, current.limits, next.limits)
+  @last_version = next.last_version
   @revision += 1
 }
 

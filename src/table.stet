@@ -20,14 +20,15 @@ pub data Table {
   range: Range = Range { low: Cell.min_value(), high: Cell.max_value() },
   speed_slope: Slope? = none,
   load_slope: Slope? = none,
-  // Counts the edits, so that one conflicts with another session's even if it changed no cell.
+  // Each edit gives the table a new version, so that it conflicts with another session's even if it
+  // changed no cell.
   version: Int = 0,
 }
 
 pub fn Table.uses_axis(self, name: Name) -> Bool { @speed_axis == name or @load_axis == name }
 
 // Returns the table resampled onto new points for the named axis.
-pub fn Table.on_moved_axis(self, name: Name, moved: Axis) -> Table {
+pub fn Table.on_moved_axis(self, name: Name, moved: Axis, version: Int) -> Table {
   claim result.speed_axis == @speed_axis and result.load_axis == @load_axis
   claim result.grid.speeds == if @speed_axis == name { moved } else { @grid.speeds }
   claim result.grid.loads == if @load_axis == name { moved } else { @grid.loads }
@@ -35,5 +36,5 @@ pub fn Table.on_moved_axis(self, name: Name, moved: Axis) -> Table {
 
   speeds = if @speed_axis == name { moved } else { @grid.speeds }
   loads = if @load_axis == name { moved } else { @grid.loads }
-  Table { ..self, grid: @grid.resampled(speeds, loads), version: @version + 1 }
+  Table { ..self, grid: @grid.resampled(speeds, loads), version }
 }
