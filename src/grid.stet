@@ -4,7 +4,7 @@ part proofs/grid
 
 import server/store
 import ./axis { Axis, Position }
-import ./numbers { Cell, OperatingPoint, Point, is_rounding, round_quotient }
+import ./numbers { Cell, OperatingPoint, Point, fits_cell, is_rounding, round_quotient }
 import ./rejection { Rejection }
 
 // There's a row for each load, which has a cell for each speed.
@@ -21,7 +21,13 @@ pub Grid is store.Row
 
 // `values` has either one value for all the cells, or one for each cell, a row at a time.
 pub fn Grid.new(speeds: Axis, loads: Axis, values: [Cell]) -> Grid {
-  claim if succeeds { result.speeds == speeds and result.loads == loads }
+  claim succeeds
+    == (speeds.quantity is :speed
+      and loads.quantity is :load
+      and (values.size == 1 or values.size == loads.points.size * speeds.points.size))
+  claim if succeeds {
+    result.speeds == speeds and result.loads == loads and result.holds(values)
+  }
 
   if speeds.quantity is not :speed or loads.quantity is not :load { fail Rejection.quantity }
   (height, width) = (loads.points.size, speeds.points.size)
@@ -31,8 +37,20 @@ pub fn Grid.new(speeds: Axis, loads: Axis, values: [Cell]) -> Grid {
   })
 }
 
+pub spec fn Grid.holds(self, values: [Cell]) -> Bool {
+  every row, cells in @rows {
+    every column, cell in cells {
+      values.get(if values.size == 1 { 0 } else { row * cells.size + column }) == cell
+    }
+  }
+}
+
 // Gives each cell the value for its row and column, unless one of them overflows.
 pub inline fn Grid.filled_by(speeds: Axis, loads: Axis, value: fn(Size, Size) -> i128) -> Grid {
+  claim succeeds == every row in 0..loads.points.size {
+    every column in 0..speeds.points.size { fits_cell(value(row, column)) }
+  }
+
   claim if succeeds { result.speeds == speeds and result.loads == loads }
   claim if succeeds {
     every row, cells in result.rows {

@@ -10,6 +10,8 @@ pub OperatingPoint is Ordered
 // What a table stores. It's a fixed-point count, such as tenths of a degree.
 pub type Cell = i32
 
+pub spec fn fits_cell(value: Int) -> Bool { -2_147_483_648 <= value <= 2_147_483_647 }
+
 pub type Name = Text where is_name(it)
 
 // The two tables of a limit, and how far `lower` has to stay below `upper`.

@@ -1,7 +1,9 @@
 // Edits to a region of a grid. Each returns a new grid, so one that's refused changes nothing.
+part proofs/regions
+
 import ./axis { Axis }
 import ./grid { Grid }
-import ./numbers { Cell, Point, round_quotient }
+import ./numbers { Cell, Point, is_rounding, round_quotient }
 import ./rejection { Rejection }
 
 // Both ends are included, and they needn't be points of an axis.
@@ -18,10 +20,37 @@ fn Region.has_cell(self, grid: Grid, row: Size, column: Size) -> Bool {
 }
 
 pub fn Region.cell_count(self, grid: Grid) -> Int {
+  claim result == @area(grid)
+
   count_points(grid.loads, @loads) * count_points(grid.speeds, @speeds)
 }
 
 fn count_points(axis: Axis, span: Span) -> Int { axis.points.count(point => span.has(point)) }
+
+// ## What a region is
+// The claims use these, and none of the helpers above.
+
+pub spec fn Region.covers(self, grid: Grid, row: Int, column: Int) -> Bool {
+  grid.loads.points.get(row) is some(load)
+    and grid.speeds.points.get(column) is some(speed)
+    and @loads.low <= load <= @loads.high
+    and @speeds.low <= speed <= @speeds.high
+}
+
+// How many of the first `count` points of the axis are in the span.
+spec fn Span.among_first(self, axis: Axis, count: Int) -> Int {
+  require 0 <= count <= axis.points.size
+
+  axis.points[..count].count(point => @low <= point <= @high)
+}
+
+spec fn Region.width(self, grid: Grid) -> Int {
+  grid.speeds.points.count(speed => @speeds.low <= speed <= @speeds.high)
+}
+
+pub spec fn Region.area(self, grid: Grid) -> Int {
+  grid.loads.points.count(load => @loads.low <= load <= @loads.high) * @width(grid)
+}
 
 // `after` has the axes of `before`, and its cells too outside the region.
 pub spec fn differs_only_in(region: Region, before: Grid, after: Grid) -> Bool {
@@ -29,7 +58,7 @@ pub spec fn differs_only_in(region: Region, before: Grid, after: Grid) -> Bool {
     and after.loads == before.loads
     and every row, cells in before.rows {
       every column, cell in cells {
-        region.has_cell(before, row, column) or after.rows[row][column] == cell
+        region.covers(before, row, column) or after.rows[row][column] == cell
       }
     }
 }
@@ -43,36 +72,70 @@ inline fn rewrite(grid: Grid, region: Region, value: fn(Size, Size) -> i128) -> 
   })
 }
 
+// ## Setting
+
+pub spec fn is_set(before: Grid, after: Grid, region: Region, values: [Cell]) -> Bool {
+  differs_only_in(region, before, after) and every row, cells in after.rows {
+    every column, cell in cells {
+      earlier_cells = region.loads.among_first(after.loads, row) * region.width(before)
+        + region.speeds.among_first(after.speeds, column)
+      if region.covers(before, row, column) {
+        values.get(if values.size == 1 { 0 } else { earlier_cells }) == cell
+      }
+    }
+  }
+}
+
 // `values` has either one value for the whole region, or one for each cell, a row at a time.
 pub fn set(grid: Grid, region: Region, values: [Cell]) -> Grid {
-  claim if succeeds { differs_only_in(region, grid, result) }
+  claim succeeds
+    == (region.area(grid) > 0 and (values.size == 1 or values.size == region.area(grid)))
+  claim if succeeds { is_set(grid, result, region, values) }
 
   if values is [only] { return rewrite(grid, region, (_, _) => only) }
   if values.size != region.cell_count(grid) { fail Rejection.size }
   top = grid.loads.points.count(load => load < region.loads.low)
   left = grid.speeds.points.count(speed => speed < region.speeds.low)
   width = count_points(grid.speeds, region.speeds)
+  proof span_is_a_run(grid.loads, region.loads)
+  proof span_is_a_run(grid.speeds, region.speeds)
   rewrite(grid, region, (row, column) => values[(row - top) * width + column - left])
 }
 
-pub fn scale(grid: Grid, region: Region, factor: Factor) -> Grid {
-  claim if succeeds { differs_only_in(region, grid, result) }
+// ## Scaling
 
-  // Each scaled cell is within half a count of the exact product, so none was wrapped or clamped.
-  claim if succeeds {
-    every row, cells in grid.rows {
-      every column, cell in cells {
-        if region.has_cell(grid, row, column) {
-          -500_000 < result.rows[row][column] * 1_000_000 - cell * factor.units <= 500_000
-        }
+// Each scaled cell is within half a count of the exact product, so none was wrapped or clamped.
+pub spec fn is_scaled(before: Grid, after: Grid, region: Region, factor: Factor) -> Bool {
+  differs_only_in(region, before, after) and every row, cells in before.rows {
+    every column, cell in cells {
+      if region.covers(before, row, column) {
+        -500_000 < after.rows[row][column] * 1_000_000 - cell * factor.units <= 500_000
       }
     }
   }
+}
+
+// Each exact product rounds to a signed 32-bit integer.
+pub spec fn products_fit(grid: Grid, region: Region, factor: Factor) -> Bool {
+  every row, cells in grid.rows {
+    every column, cell in cells {
+      if region.covers(grid, row, column) {
+        -2_147_483_648_500_000 <= cell * factor.units < 2_147_483_647_500_000
+      }
+    }
+  }
+}
+
+pub fn scale(grid: Grid, region: Region, factor: Factor) -> Grid {
+  claim succeeds == (region.area(grid) > 0 and products_fit(grid, region, factor))
+  claim if succeeds { is_scaled(grid, result, region, factor) }
 
   rewrite(grid, region, (row, column) => {
     round_quotient(i128(grid.rows[row][column]) * factor.units, factor_units)
   })
 }
+
+// ## Smoothing
 
 // Replaces each cell with a weighted mean of itself and the eight around it, as they were before.
 pub fn smooth(grid: Grid, region: Region) -> Grid {
