@@ -3,7 +3,7 @@ part proofs/regions
 
 import ./axis { Axis }
 import ./grid { Grid }
-import ./numbers { Cell, Point, is_rounding, round_quotient }
+import ./numbers { Cell, Point, fits_cell, is_rounding, round_quotient }
 import ./rejection { Rejection }
 
 // Both ends are included, and they needn't be points of an axis.
@@ -137,14 +137,71 @@ pub fn scale(grid: Grid, region: Region, factor: Factor) -> Grid {
 
 // ## Smoothing
 
+// Moving a value halfway to the straight line between its neighbors on an axis gives a fraction,
+// and these are its two parts. At an end of the axis, the value stays as it is.
+spec fn halfway_numerator(axis: Axis, index: Int, previous: Int, value: Int, next: Int) -> Int {
+  if not (0 < index < axis.points.size - 1) { return value }
+  (start, at, end) = (axis.points[index - 1], axis.points[index], axis.points[index + 1])
+  value * (end - start) + previous * (end - at) + next * (at - start)
+}
+
+spec fn halfway_denominator(axis: Axis, index: Int) -> Int {
+  if not (0 < index < axis.points.size - 1) { return 1 }
+  2 * (axis.points[index + 1] - axis.points[index - 1])
+}
+
+// The zeros beyond the edges are never counted.
+spec fn cell_at(grid: Grid, row: Int, column: Int) -> Int {
+  if 0 <= row < grid.rows.size and 0 <= column < grid.speeds.points.size {
+    grid.rows[row][column]
+  } else {
+    0
+  }
+}
+
+spec fn halfway_along_speeds(grid: Grid, row: Int, column: Int) -> Int {
+  (previous, next) = (cell_at(grid, row, column - 1), cell_at(grid, row, column + 1))
+  halfway_numerator(grid.speeds, column, previous, cell_at(grid, row, column), next)
+}
+
+spec fn halfway_along_both(grid: Grid, row: Int, column: Int) -> Int {
+  halfway_numerator(
+    grid.loads,
+    row,
+    halfway_along_speeds(grid, row - 1, column),
+    halfway_along_speeds(grid, row, column),
+    halfway_along_speeds(grid, row + 1, column),
+  )
+}
+
+// The cell is moved halfway along the speeds and then along the loads, and is rounded once.
+spec fn smooths_to(grid: Grid, row: Int, column: Int, value: Int) -> Bool {
+  denominator = halfway_denominator(grid.loads, row) * halfway_denominator(grid.speeds, column)
+  is_rounding(value, halfway_along_both(grid, row, column), denominator)
+}
+
+pub spec fn is_smoothed(before: Grid, after: Grid, region: Region) -> Bool {
+  differs_only_in(region, before, after) and every row, cells in after.rows {
+    every column, cell in cells {
+      if region.covers(before, row, column) { smooths_to(before, row, column, cell) }
+    }
+  }
+}
+
 // Replaces each cell with a weighted mean of itself and the eight around it, as they were before.
 pub fn smooth(grid: Grid, region: Region) -> Grid {
-  claim if succeeds { differs_only_in(region, grid, result) }
+  claim succeeds == (region.area(grid) > 0)
+  claim if succeeds { is_smoothed(grid, result, region) }
 
   rewrite(grid, region, (row, column) => smoothed_cell(grid, row, column))
 }
 
 fn smoothed_cell(grid: Grid, row: Size, column: Size) -> i128 {
+  require row < grid.loads.points.size, column < grid.speeds.points.size
+
+  claim never panics
+  claim smooths_to(grid, row, column, result), fits_cell(result)
+
   var sum: i128 = 0, total_weight: i128 = 0
   for (near_row, row_weight) in smoothing_weights(grid.loads, row) {
     for (near_column, column_weight) in smoothing_weights(grid.speeds, column) {
@@ -154,14 +211,23 @@ fn smoothed_cell(grid: Grid, row: Size, column: Size) -> i128 {
     }
   }
 
-  round_quotient(sum, total_weight)
+  prove sum == halfway_along_both(grid, row, column)
+  prove total_weight
+    == halfway_denominator(grid.loads, row) * halfway_denominator(grid.speeds, column)
+  prove 1 <= total_weight <= 1 << 40
+  prove -(1 << 80) <= sum <= 1 << 80
+  value = round_quotient(sum, total_weight)
+  proof smoothing_is_bounded(grid, row, column, value, Cell.min_value(), Cell.max_value())
+  value
 }
+
+type Weight = Int where 0 <= it <= 65_535
 
 // Returns indexes on the axis, with their weights. They move a value halfway to the straight line
 // between its neighbors, which is 1:2:1 on an even axis, and leaves a ramp alone on any axis. An
 // end has no such line, so it isn't smoothed along this axis.
-fn smoothing_weights(axis: Axis, index: Size) -> List<(Int, Int)> {
-  if index == 0 or index == axis.points.size - 1 { return [(index, 1)] }
+fn smoothing_weights(axis: Axis, index: Size) -> [(Size, Weight); 3] {
+  if index == 0 or index == axis.points.size - 1 { return [(index, 0), (index, 1), (index, 0)] }
   gap_before = axis.points[index] - axis.points[index - 1]
   gap_after = axis.points[index + 1] - axis.points[index]
   [(index - 1, gap_after), (index, gap_before + gap_after), (index + 1, gap_before)]

@@ -32,3 +32,60 @@ proof fn below_or_inside(points: [Point], span: Span) {
 
   if points.size > 0 { below_or_inside(points[..points.size - 1], span) }
 }
+
+// Smoothing never takes a cell above the table's highest value or below its lowest, so it can't
+// overflow or break a range.
+pub proof fn smoothing_is_bounded(
+  grid: Grid,
+  row: Size,
+  column: Size,
+  value: Int,
+  low: Int,
+  high: Int,
+) {
+  require row < grid.loads.points.size, column < grid.speeds.points.size
+  require grid.is_within(low, high), smooths_to(grid, row, column, value)
+
+  claim low <= value <= high
+
+  scale = halfway_denominator(grid.speeds, column)
+  if row > 0 { row_is_bounded(grid, row - 1, column, low, high) }
+  row_is_bounded(grid, row, column, low, high)
+  if row + 1 < grid.rows.size { row_is_bounded(grid, row + 1, column, low, high) }
+  halfway_is_bounded(
+    grid.loads,
+    row,
+    halfway_along_speeds(grid, row - 1, column),
+    halfway_along_speeds(grid, row, column),
+    halfway_along_speeds(grid, row + 1, column),
+    low * scale,
+    high * scale,
+  )
+}
+
+proof fn row_is_bounded(grid: Grid, row: Size, column: Size, low: Int, high: Int) {
+  require row < grid.loads.points.size, column < grid.speeds.points.size, grid.is_within(low, high)
+
+  spec scale = halfway_denominator(grid.speeds, column)
+  claim low * scale <= halfway_along_speeds(grid, row, column) <= high * scale
+
+  (previous, next) = (cell_at(grid, row, column - 1), cell_at(grid, row, column + 1))
+  halfway_is_bounded(grid.speeds, column, previous, cell_at(grid, row, column), next, low, high)
+}
+
+proof fn halfway_is_bounded(
+  axis: Axis,
+  index: Int,
+  previous: Int,
+  value: Int,
+  next: Int,
+  low: Int,
+  high: Int,
+) {
+  require low <= value <= high
+  require if 0 < index < axis.points.size - 1 { low <= previous <= high and low <= next <= high }
+
+  spec scale = halfway_denominator(axis, index)
+  claim scale >= 1
+  claim low * scale <= halfway_numerator(axis, index, previous, value, next) <= high * scale
+}
