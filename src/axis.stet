@@ -30,11 +30,22 @@ pub fn Axis.new(quantity: Quantity, points: [Point]) -> Axis {
   Axis { quantity, points: copy points }
 }
 
+// `from` is a point of the axis, and no other point is on the way to `to`, or at it.
+pub spec fn Axis.can_move(self, from: Point, to: Point) -> Bool {
+  @points.has(from) and every point in @points {
+    point == from or point < min(from, to) or point > max(from, to)
+  }
+}
+
+pub spec fn is_moved(before: Axis, after: Axis, from: Point, to: Point) -> Bool {
+  after.quantity == before.quantity
+    and after.points == before.points.map(point => if point == from { to } else { point })
+}
+
 // Returns the axis with one of its points moved. A point can't reach or pass its neighbors.
 pub fn Axis.with_point_moved(self, from: Point, to: Point) -> Axis {
-  claim if succeeds {
-    result.points == @points.map(point => if point == from { to } else { point })
-  }
+  claim succeeds == @can_move(from, to)
+  claim if succeeds { is_moved(self, result, from, to) }
 
   if not @points.has(from) { fail Rejection.no_point }
   Axis(@quantity, @points.map(point => if point == from { to } else { point }))

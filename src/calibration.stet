@@ -1,6 +1,6 @@
 // One whole version of the controller's data. Versions share the tables that they have in common,
 // so one is cheap to copy.
-import ./axis { Axis }
+import ./axis { Axis, is_moved }
 import ./grid { Grid, is_resampling }
 import ./numbers { Cell, Margin, Name, Pair, Point }
 import ./rejection { Part, Rejection }
@@ -102,26 +102,34 @@ pub fn Calibration.update_table(edit self, name: Name, take edited: Table) {
 
 // Moves a point of an axis, and returns the number of tables that were resampled.
 pub fn Calibration.move_point(edit self, axis_name: Name, from: Point, to: Point) -> Size {
+  claim succeeds == ((old @axes).get(axis_name) is some(before) and before.can_move(from, to))
   claim if fails { identical(self, old self) }
   claim if succeeds {
     (old @axes).get(axis_name) is some(before)
       and @axes.get(axis_name) is some(after)
-      and after.points == before.points.map(point => if point == from { to } else { point })
+      and is_moved(before, after, from, to)
   }
 
-  // Every table that uses the axis is resampled, and no other is touched.
+  // Every table that uses the axis is resampled and keeps its rules, and no other is touched.
   claim if succeeds {
     every name, before in old @tables {
       @tables.get(name) is some(after)
         and if before.speed_axis == axis_name or before.load_axis == axis_name {
           is_resampling(before.grid, after.grid)
-            and after.speed_axis == before.speed_axis
-            and after.load_axis == before.load_axis
+            and after == Table { ..before.value, grid: after.grid, version: @last_version }
         } else {
           after == before
         }
     }
   }
+
+  // Nothing else changes.
+  claim identical(@limits, old @limits)
+  claim every name: Name {
+    name == axis_name or @axes.get(name) == (old @axes).get(name)
+  }
+
+  claim every name, _ in @tables { (old @tables).has(name) }
 
   moved = @axis(axis_name).with_point_moved(from, to)
   var axes = copy @axes, tables = Map<Name, Frozen<Table>>()

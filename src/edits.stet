@@ -1,6 +1,7 @@
 // The commands that change a calibration.
 import ./axis { Axis, Quantity }
 import ./calibration { Calibration }
+import ./effects
 import ./grid { Grid }
 import ./numbers { Cell, Margin, Name, Pair, Point }
 import ./regions { Factor, Region }
@@ -23,6 +24,9 @@ pub type Edit =
 pub fn apply(edit draft: Calibration, command: Edit) -> Text {
   // A command that's refused changes nothing.
   claim if fails { identical(draft, old draft) }
+  claim succeeds == effects.is_allowed(old draft, command)
+  claim if succeeds { effects.is_carried_out(old draft, draft, command) }
+  claim effects.leaves_the_rest(old draft, draft, command)
 
   match command {
     :add_axis(name, axis) => {

@@ -29,7 +29,7 @@ pub fn Table.uses_axis(self, name: Name) -> Bool { @speed_axis == name or @load_
 
 // Returns the table resampled onto new points for the named axis.
 pub fn Table.on_moved_axis(self, name: Name, moved: Axis, version: Int) -> Table {
-  claim result.speed_axis == @speed_axis and result.load_axis == @load_axis
+  claim result == Table { ..self, grid: result.grid, version }
   claim result.grid.speeds == if @speed_axis == name { moved } else { @grid.speeds }
   claim result.grid.loads == if @load_axis == name { moved } else { @grid.loads }
   claim is_resampling(@grid, result.grid)

@@ -1,0 +1,130 @@
+// What each edit has to do, as README.md describes it. None of this runs: `edits.apply` is proved
+// to meet it.
+import ./axis { is_moved }
+import ./calibration { Calibration }
+import ./edits { Edit }
+import ./grid { is_resampling }
+import ./numbers { Name, Pair }
+import ./regions { is_scaled, is_set, is_smoothed, products_fit }
+import ./table { Table }
+
+// ## When an edit is accepted
+
+pub spec fn is_allowed(draft: Calibration, command: Edit) -> Bool {
+  match command {
+    :add_axis(name, _) => not draft.axes.has(name) and draft.axes.size < 1_000
+    :add_table(name, speed_axis, load_axis, values) => not draft.tables.has(name)
+      and draft.tables.size < 1_000
+      and draft.axes.get(speed_axis) is some(speeds)
+      and speeds.quantity is :speed
+      and draft.axes.get(load_axis) is some(loads)
+      and loads.quantity is :load
+      and (values.size == 1 or values.size == loads.points.size * speeds.points.size)
+    :set(name, region, values) => draft.tables.get(name) is some(table)
+      and region.area(table.grid) > 0
+      and (values.size == 1 or values.size == region.area(table.grid))
+    :scale(name, region, factor) => draft.tables.get(name) is some(table)
+      and region.area(table.grid) > 0
+      and products_fit(table.grid, region, factor)
+    :smooth(name, region) => draft.tables.get(name) is some(table) and region.area(table.grid) > 0
+    :move(name, from, to) => draft.axes.get(name) is some(axis) and axis.can_move(from, to)
+    :set_range(name, _) | :set_slope(name, _, _) => draft.tables.has(name)
+    :set_limit(pair, _) => draft.tables.has(pair.lower)
+      and draft.tables.has(pair.upper)
+      and pair.lower != pair.upper
+      and (draft.limits.has(pair) or draft.limits.size < 1_000)
+    :drop(:axis(name)) => draft.axes.has(name)
+      and every _, table in draft.tables { not is_on_axis(table, name) }
+    :drop(:table(name)) => draft.tables.has(name)
+      and every pair, _ in draft.limits { pair.lower != name and pair.upper != name }
+    :drop(:limit(pair)) => draft.limits.has(pair)
+  }
+}
+
+spec fn is_on_axis(table: Table, name: Name) -> Bool {
+  table.speed_axis == name or table.load_axis == name
+}
+
+// ## What it changes
+
+pub spec fn is_carried_out(before: Calibration, after: Calibration, command: Edit) -> Bool {
+  match command {
+    :add_axis(name, axis) => after.axes.get(name) == axis
+    :add_table(name, speed_axis, load_axis, values) => after.tables.get(name) is some(table)
+      and table.grid.holds(values)
+      and table == Table { speed_axis, load_axis, grid: table.grid, version: table.version }
+    :set(name, _, _)
+      | :scale(name, _, _)
+      | :smooth(name, _)
+      | :set_range(name, _)
+      | :set_slope(name, _, _) => before.tables.get(name) is some(was)
+        and after.tables.get(name) is some(now)
+        and is_edited_table(was, now, command)
+    :move(name, from, to) => before.axes.get(name) is some(axis)
+      and after.axes.get(name) is some(moved)
+      and is_moved(axis, moved, from, to)
+      and every table, was in before.tables {
+        if is_on_axis(was, name) {
+          after.tables.get(table) is some(now) and is_edited_table(was, now, command)
+        }
+      }
+    :set_limit(pair, margin) => after.limits.get(pair) == margin
+    :drop(:axis(name)) => not after.axes.has(name)
+    :drop(:table(name)) => not after.tables.has(name)
+    :drop(:limit(pair)) => not after.limits.has(pair)
+  }
+}
+
+// An edit to the cells keeps every rule, and an edit to a rule keeps the cells and the other rules.
+spec fn is_edited_table(was: Table, now: Table, command: Edit) -> Bool {
+  kept = Table { ..was, version: now.version }
+  keeps_rules = now == Table { ..kept, grid: now.grid }
+  match command {
+    :set(_, region, values) => keeps_rules and is_set(was.grid, now.grid, region, values)
+    :scale(_, region, factor) => keeps_rules and is_scaled(was.grid, now.grid, region, factor)
+    :smooth(_, region) => keeps_rules and is_smoothed(was.grid, now.grid, region)
+    :move(_, _, _) => keeps_rules and is_resampling(was.grid, now.grid)
+    :set_range(_, range) => now == Table { ..kept, range }
+    :set_slope(_, :speed, slope) => now == Table { ..kept, speed_slope: slope }
+    :set_slope(_, :load, slope) => now == Table { ..kept, load_slope: slope }
+    else => false
+  }
+}
+
+// ## What it leaves alone
+
+pub spec fn leaves_the_rest(before: Calibration, after: Calibration, command: Edit) -> Bool {
+  (every name: Name {
+    touches_axis(command, name) or after.axes.get(name) == before.axes.get(name)
+  })
+    and (every name: Name {
+      touches_table(before, command, name) or after.tables.get(name) == before.tables.get(name)
+    })
+    and every pair: Pair {
+      touches_limit(command, pair) or after.limits.get(pair) == before.limits.get(pair)
+    }
+}
+
+spec fn touches_axis(command: Edit, axis: Name) -> Bool {
+  match command {
+    :add_axis(name, _) | :move(name, _, _) | :drop(:axis(name)) => name == axis
+    else => false
+  }
+}
+
+pub spec fn touches_table(draft: Calibration, command: Edit, table: Name) -> Bool {
+  match command {
+    :add_table(name, _, _, _) | :drop(:table(name)) => name == table
+    :set(name, _, _) | :scale(name, _, _) | :smooth(name, _) => name == table
+    :set_range(name, _) | :set_slope(name, _, _) => name == table
+    :move(axis, _, _) => draft.tables.get(table) is some(found) and is_on_axis(found, axis)
+    else => false
+  }
+}
+
+spec fn touches_limit(command: Edit, limit: Pair) -> Bool {
+  match command {
+    :set_limit(pair, _) | :drop(:limit(pair)) => pair == limit
+    else => false
+  }
+}
