@@ -6,21 +6,17 @@ import server/config
 import server/rules
 import ./calibration { Calibration }
 import ./checks
-import ./edits
 import ./merge { merge }
 import ./numbers { Name, OperatingPoint }
 import ./protocol { Request }
 import ./queries
 import ./rejection { Rejection }
-import ./replay { Report, replay }
+import ./replay { replay }
+import ./session { Session }
 import ./state { database }
 
 const max_operating_points = 100_000
 const max_kept_differences = 10_000
-
-// `base` is the committed version that the session began from, and `draft` has its edits. `report`
-// is dropped when the draft or the points change, so a page is never out of date.
-data Session { base: Calibration, draft: Calibration, report: Report? = none }
 
 pub type Client {
   session: Session? = none,
@@ -45,15 +41,13 @@ pub fn Client.respond(edit self, request: Request) -> Text {
     :begin => {
       if @is_in_session() { fail Rejection.in_session }
       @catch_up()
-      @session = Session { base: @committed, draft: @committed }
+      @session = Session(@committed)
       "OK {@revision}"
     }
     :change(command) => {
       edit session = @session else fail Rejection.no_session
       if command is not :drop(_) and not config.has_memory_for_growth() { fail Rejection.full }
-      reply = edits.apply(edit session.draft, command)
-      session.report = none
-      reply
+      session.apply(command)
     }
     :check => {
       @catch_up()
@@ -101,7 +95,7 @@ fn Client.add_points(edit self, points: [OperatingPoint]) {
 }
 
 fn Client.drop_report(edit self) {
-  if edit @session is some(session) { session.report = none }
+  if edit @session is some(session) { session.set_report(none) }
 }
 
 // The largest replay takes seconds, so it runs on a helper thread while other clients are served.
@@ -111,7 +105,7 @@ fn Client.replay(edit self, tables: [Name]) -> Text {
     () => replay(session.base, session.draft, tables, @points, max_kept_differences)
   ) else fail Rejection.busy
   reply = "OK {report.kept()} {report.total}"
-  session.report = report
+  session.set_report(report)
   reply
 }
 

@@ -26,6 +26,7 @@ pub fn apply(edit draft: Calibration, command: Edit) -> Text {
   claim if fails { identical(draft, old draft) }
   claim succeeds == effects.is_allowed(old draft, command)
   claim if succeeds { effects.is_carried_out(old draft, draft, command) }
+  claim if succeeds { effects.gives_new_versions(old draft, draft, command) }
   claim effects.leaves_the_rest(old draft, draft, command)
 
   match command {

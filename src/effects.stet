@@ -91,6 +91,13 @@ spec fn is_edited_table(was: Table, now: Table, command: Edit) -> Bool {
   }
 }
 
+// Each table that the command makes or edits gets a version that no table has had.
+pub spec fn gives_new_versions(before: Calibration, after: Calibration, command: Edit) -> Bool {
+  after.last_version >= before.last_version and every name, table in after.tables {
+    if touches_table(before, command, name) { table.version > before.last_version }
+  }
+}
+
 // ## What it leaves alone
 
 pub spec fn leaves_the_rest(before: Calibration, after: Calibration, command: Edit) -> Bool {
