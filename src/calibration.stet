@@ -30,6 +30,18 @@ fn is_on_axes(table: Table, axes: Map<Name, Axis>) -> Bool {
 
 pub fn Calibration.empty() -> Calibration { Calibration {} }
 
+pub spec fn can_be_joined(
+  axes: Map<Name, Axis>,
+  tables: Map<Name, Frozen<Table>>,
+  limits: Map<Pair, Margin>,
+) -> Bool {
+  axes.size <= max_axes
+    and tables.size <= max_tables
+    and limits.size <= max_limits
+    and (every _, table in tables { is_on_axes(table, axes) })
+    and every pair, _ in limits { tables.has(pair.lower) and tables.has(pair.upper) }
+}
+
 // Puts parts together, if they agree with each other. Versions up to `used_version` won't be given
 // out again, even if none of these tables has them.
 pub fn Calibration.new(
@@ -38,6 +50,7 @@ pub fn Calibration.new(
   take limits: Map<Pair, Margin>,
   used_version: Int,
 ) -> Calibration {
+  claim succeeds == can_be_joined(axes, tables, limits)
   claim if succeeds {
     identical(result.axes, axes)
       and identical(result.tables, tables)

@@ -1,10 +1,15 @@
 // Merges a session's edits with the commits that others have made since it began. In this file,
 // `base` is the version that the session began from, `mine` has its edits, and `theirs` is the
 // latest commit.
+part proofs/merge
+
 import ./calibration { Calibration }
 import ./rejection { Rejection }
 
 pub fn merge(base: Calibration, mine: Calibration, theirs: Calibration) -> Calibration {
+  // Independent changes are always merged, unless together they'd pass a quota.
+  claim succeeds == (are_independent(base, mine, theirs) and fit_together(base, mine, theirs))
+
   // Neither side's work is lost.
   claim if succeeds {
     keeps_changes(base.axes, mine.axes, theirs.axes, result.axes)
@@ -29,13 +34,15 @@ pub fn merge(base: Calibration, mine: Calibration, theirs: Calibration) -> Calib
     fail Rejection.conflict(:limit(pair))
   }
 
+  axes = combine(base.axes, mine.axes, theirs.axes)
+  tables = combine(base.tables, mine.tables, theirs.tables)
+  limits = combine(base.limits, mine.limits, theirs.limits)
+  proof sizes_add_up(base.axes, mine.axes, theirs.axes, axes)
+  proof sizes_add_up(base.tables, mine.tables, theirs.tables, tables)
+  proof sizes_add_up(base.limits, mine.limits, theirs.limits, limits)
+
   // This also finds a table that one side made on an axis which the other side changed.
-  Calibration(
-    combine(base.axes, mine.axes, theirs.axes),
-    combine(base.tables, mine.tables, theirs.tables),
-    combine(base.limits, mine.limits, theirs.limits),
-    theirs.last_version,
-  )
+  Calibration(axes, tables, limits, theirs.last_version)
 }
 
 // No part was changed by both sides, and each is as the side that changed it left it.
@@ -64,17 +71,52 @@ pub spec fn edits_on_changed_axis(
   }
 }
 
+// `limiter` made or changed a limit on a table that `dropper` dropped.
+spec fn limits_dropped_table(
+  base: Calibration,
+  limiter: Calibration,
+  dropper: Calibration,
+) -> Bool {
+  any pair, margin in limiter.limits {
+    base.limits.get(pair) != margin
+      and ((base.tables.has(pair.lower) and not dropper.tables.has(pair.lower))
+        or (base.tables.has(pair.upper) and not dropper.tables.has(pair.upper)))
+  }
+}
+
+spec fn change_different_parts<K: Key, V: Equal>(
+  base: Map<K, V>,
+  mine: Map<K, V>,
+  theirs: Map<K, V>,
+) -> Bool {
+  every key: K {
+    mine.get(key) == base.get(key) or theirs.get(key) == base.get(key)
+  }
+}
+
+pub spec fn are_independent(base: Calibration, mine: Calibration, theirs: Calibration) -> Bool {
+  change_different_parts(base.axes, mine.axes, theirs.axes)
+    and change_different_parts(base.tables, mine.tables, theirs.tables)
+    and change_different_parts(base.limits, mine.limits, theirs.limits)
+    and not edits_on_changed_axis(base, mine, theirs)
+    and not edits_on_changed_axis(base, theirs, mine)
+    and not limits_dropped_table(base, mine, theirs)
+    and not limits_dropped_table(base, theirs, mine)
+}
+
+pub spec fn fit_together(base: Calibration, mine: Calibration, theirs: Calibration) -> Bool {
+  theirs.axes.size + mine.axes.size - base.axes.size <= 1_000
+    and theirs.tables.size + mine.tables.size - base.tables.size <= 1_000
+    and theirs.limits.size + mine.limits.size - base.limits.size <= 1_000
+}
+
 // Returns a part that both sides changed.
 fn find_clash<K: Key + Copy + Owned, V: Equal>(
   base: Map<K, V>,
   mine: Map<K, V>,
   theirs: Map<K, V>,
 ) -> K? {
-  claim if result is none {
-    every key: K {
-      mine.get(key) == base.get(key) or theirs.get(key) == base.get(key)
-    }
-  }
+  claim (result is none) == change_different_parts(base, mine, theirs)
 
   for key in mine.keys() + base.keys() {
     if mine.get(key) != base.get(key) and theirs.get(key) != base.get(key) { return key }
