@@ -23,6 +23,7 @@ pub type Calibration {
   claim every _, table in @tables { is_on_axes(table, @axes) }
   claim every pair, _ in @limits { @tables.has(pair.lower) and @tables.has(pair.upper) }
   claim every _, table in @tables { table.version <= @last_version }
+  claim @axes.size <= max_axes, @tables.size <= max_tables, @limits.size <= max_limits
 
 fn is_on_axes(table: Table, axes: Map<Name, Axis>) -> Bool {
   axes.get(table.speed_axis) == table.grid.speeds and axes.get(table.load_axis) == table.grid.loads
@@ -55,6 +56,11 @@ pub fn Calibration.new(
     identical(result.axes, axes)
       and identical(result.tables, tables)
       and identical(result.limits, limits)
+  }
+
+  claim if succeeds { result.last_version >= used_version }
+  claim if succeeds and (every _, table in tables { table.version <= used_version }) {
+    result.last_version == used_version
   }
 
   if axes.size > max_axes or tables.size > max_tables or limits.size > max_limits {
