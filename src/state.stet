@@ -7,6 +7,7 @@ import server/store
 import ./axis { Axis }
 import ./calibration { Calibration, can_be_joined }
 import ./checks
+import ./limit
 import ./merge { merge }
 import ./numbers { Margin, Name, Pair }
 import ./rejection { Rejection }
@@ -26,10 +27,32 @@ pub const database = saved_state.Database<State>.new()
 
 pub State is saved_state.Stored {
   // This runs after every change, and nothing is saved if a rule is broken.
-  fn rules(_before: State, after: State, edit tx: saved_state.Tx) {
+  fn rules(before: State, after: State, edit tx: saved_state.Tx) {
     tx.guard_rule("the saved parts agree with each other", after.assemble() is not none)
+
+    // A new store is sound, and so by this every later one is. The check of a commit relies on that
+    // when it skips the parts that haven't changed.
+    if not tx.skips_proof {
+      proved require if before.is_sound() { after.is_sound() }
+    }
   }
 }
+
+// The saved rows keep every range, slope and limit.
+spec fn State.is_sound(self) -> Bool {
+  (every name: Name {
+    if @tables.row(name) is some(table) { checks.keeps_own_rules(table) }
+  })
+    and every pair: Pair {
+      if @limits.row(pair) is some(margin) {
+        @tables.row(pair.lower) is some(lower)
+          and @tables.row(pair.upper) is some(upper)
+          and limit.holds_on_grid_lines(lower.grid, upper.grid, margin)
+      }
+    }
+}
+
+pub proof fn new_store_is_sound() { claim State {}.is_sound() }
 
 // There's a row for each part of the calibration, and no other row.
 spec fn State.has_rows_of(self, calibration: Calibration) -> Bool {
@@ -62,6 +85,9 @@ fn State.assemble(self) -> Calibration? {
 }
 
 pub fn State.calibration(self) -> Calibration {
+  claim @has_rows_of(result)
+  claim if @is_sound() { checks.is_sound(result) }
+
   @assemble() else panic("the store's rule keeps the saved parts in agreement")
 }
 
@@ -75,6 +101,7 @@ pub fn State.commit(edit self, base: Calibration, draft: Calibration) -> Int {
   }
 
   claim if fails { identical(self, old self) }
+  claim if (old self).is_sound() { @is_sound() }
 
   // The saved rows read back as just what was merged and checked.
   claim if succeeds and @assemble() returns assembled {
