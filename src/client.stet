@@ -4,6 +4,7 @@ import cores
 import error
 import server/config
 import server/rules
+import server/saved_state
 import ./calibration { Calibration }
 import ./checks
 import ./merge { merge }
@@ -13,7 +14,7 @@ import ./queries
 import ./rejection { Rejection }
 import ./replay { replay }
 import ./session { Session }
-import ./state { database }
+import ./state { State, database }
 
 const max_operating_points = 100_000
 const max_kept_differences = 10_000
@@ -32,6 +33,18 @@ pub fn Client.is_in_session(self) -> Bool { @session is not none }
 
 // Returns the reply.
 pub fn Client.respond(edit self, request: Request) -> Text {
+  // A refused request leaves the session and the points as they were.
+  claim if fails {
+    identical(@session, old @session) and identical(@points, old @points)
+  }
+
+  // Only COMMIT saves anything. It commits the open session, and isn't confirmed unless that works.
+  claim before commit(session) {
+    request is :commit and identical(old @session, some(session))
+  }
+
+  claim if request is :commit and succeeds { commit returned _ }
+
   match request {
     :query(query) => {
       if @session is some(session) { return queries.run(session.draft, query) }
@@ -119,6 +132,12 @@ fn Client.catch_up(edit self) {
 
 // Returns the new revision, once it's on disk.
 fn commit(session: Session) -> Int {
+  claim before State.commit(_, base, draft) {
+    identical(base, session.base) and identical(draft, session.draft)
+  }
+
+  claim if succeeds { saved_state.Database.change returned _ }
+
   database.change(
     rules.no_caller(),
     (state, _) => state.commit(session.base, session.draft),

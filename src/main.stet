@@ -7,8 +7,16 @@ import system
 import tasks
 import server/listener
 import server/saved_state
+import ./client
 import ./state { database }
 import ./talk
+
+// Nothing is saved without going through the merge. `attend` is the store's own upkeep.
+claim never uses saved_state.Store except [
+  client.commit,
+  saved_state.Database.state,
+  saved_state.Database.attend,
+]
 
 data Options is cli.Cli {
   port: net.Port,   // where to listen, on this machine
