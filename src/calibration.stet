@@ -153,7 +153,7 @@ pub fn Calibration.move_point(edit self, axis_name: Name, from: Point, to: Point
   moved = @axis(axis_name).with_point_moved(from, to)
   var axes = copy @axes, tables = Map<Name, Frozen<Table>>()
   axes[axis_name] = moved
-  version = @last_version + 1
+  version = @last_version.checked_add(1) else panic("there are fewer than 2^63 edits")
   for name, table in @tables {
     invariant every _, done in tables { is_on_axes(done, axes) }
 

@@ -72,6 +72,8 @@ pub inline fn Grid.filled_by(speeds: Axis, loads: Axis, value: fn(Size, Size) ->
 }
 
 pub fn Grid.operating_point(self, row: Size, column: Size) -> OperatingPoint {
+  require row < @loads.points.size, column < @speeds.points.size
+
   OperatingPoint { speed: @speeds.points[column], load: @loads.points[row] }
 }
 

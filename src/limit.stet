@@ -90,5 +90,6 @@ fn excess_at(lower: Grid, upper: Grid, margin: Margin, column: GridLine, row: Gr
   excess = (lower.numerator(column.on_lower, row.on_lower) + lower_area * margin) * upper_area
     - upper.numerator(column.on_upper, row.on_upper) * lower_area
   if excess <= 0 { return none }
-  Int((excess - 1) / (lower_area * upper_area) + 1)
+  Int.of((excess - 1) / (lower_area * upper_area) + 1)
+    else panic("two cells and a margin add up to less than 2^33")
 }

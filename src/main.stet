@@ -1,6 +1,8 @@
 // calibration-server --port N [--data DIR]
 //
 // A server for editing an engine controller's lookup tables. README.md lists its commands.
+must only panic explicitly
+
 import cli
 import net
 import system

@@ -16,6 +16,8 @@ const factor_units = 1_000_000
 fn Span.has(self, point: Point) -> Bool { @low <= point <= @high }
 
 fn Region.has_cell(self, grid: Grid, row: Size, column: Size) -> Bool {
+  require row < grid.loads.points.size, column < grid.speeds.points.size
+
   @loads.has(grid.loads.points[row]) and @speeds.has(grid.speeds.points[column])
 }
 

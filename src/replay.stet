@@ -14,6 +14,7 @@ pub type Report {
   // The number of lookups that differed, including those that weren't kept.
   pub readonly total: Int,
 }
+  claim every difference in @largest { difference.table < @tables.size }
 
 // Compares the named tables, or if there are none, all those that are in both versions. The report
 // keeps at most `keep` differences.
@@ -39,8 +40,12 @@ pub fn replay(
   // later one has to be strictly larger than the least of them to matter.
   var largest = List<Difference>(), size_to_beat = 0, total = 0
   for table, name in tables {
+    invariant every found in largest { found.table < tables.size }
+
     (old_table, new_table) = (before.table(name), after.table(name))
     for at in ordered_points {
+      invariant every found in largest { found.table < tables.size }
+
       difference = Difference {
         table,
         at,
@@ -62,6 +67,9 @@ pub fn replay(
 }
 
 fn keep_largest(edit differences: List<Difference>, keep: Size) {
+  claim differences.size == min((old differences).size, keep)
+  claim every kept in differences { (old differences).has(kept) }
+
   differences.sort_by_int(difference => -difference.size())
   differences.truncate(keep)
 }

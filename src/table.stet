@@ -9,7 +9,10 @@ pub data Range { low: Cell, high: Cell } where low <= high
 // A table may go up or down by at most `rise` counts for each `run` units of an axis.
 pub data Slope { rise: Cell, run: Point } where rise >= 0 and run >= 1
 
-pub fn Slope.allows(self, step: Int, gap: Int) -> Bool { step.abs() * @run <= @rise * gap }
+// The difference between two cells.
+pub type Step = Int where -(1 << 32) < it < 1 << 32
+
+pub fn Slope.allows(self, step: Step, gap: Point) -> Bool { step.abs() * @run <= @rise * gap }
 
 // The grid has its own copy of each axis, so a table can be looked up by itself. A Calibration
 // keeps those copies equal to the named axes.
