@@ -93,7 +93,7 @@ A commit can be refused with one of these. src/rejection.stet explains every oth
 | `range table speed load value` | That cell is out of range. |
 | `slope table speed\|load speed load step` | The step to that cell from the one before it is too steep. |
 | `limit lower upper speed load excess` | The lower table is too high there, by `excess` rounded up. |
-| `unsaved`, `uncertain` | The disk failed. After `uncertain`, or no reply, the commit may or may not have been saved, so look at the tables. |
+| `unsaved`, `uncertain` | The disk failed, or memory ran out. After `uncertain`, or no reply, the commit may or may not have been saved, so look at the tables. |
 
 ## What's proved, and what's tested
 Proved, for every input:

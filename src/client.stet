@@ -2,11 +2,13 @@
 // here until they're committed, so they end with the connection.
 import cores
 import error
+import tasks
 import server/config
 import server/rules
 import server/saved_state
 import ./calibration { Calibration }
 import ./checks
+import ./edits
 import ./merge { merge }
 import ./numbers { Name, OperatingPoint }
 import ./protocol { Request }
@@ -59,7 +61,8 @@ pub fn Client.respond(edit self, request: Request) -> Text {
     }
     :change(command) => {
       edit session = @session else fail Rejection.no_session
-      if command is not :drop(_) and not config.has_memory_for_growth() { fail Rejection.full }
+      bytes = edits.memory_needed(session.draft, command)
+      if command is not :drop(_) and not config.has_memory_for_growth(bytes) { fail Rejection.full }
       session.apply(command)
     }
     :check => {
@@ -138,11 +141,16 @@ fn commit(session: Session) -> Int {
 
   claim if succeeds { saved_state.Database.change returned _ }
 
-  database.change(
-    rules.no_caller(),
-    (state, _) => state.commit(session.base, session.draft),
-  ) catch error.Error(failure) {
-    Log.line("can't save a commit: {failure}")
-    fail if failure.had_no_effect() { Rejection.unsaved } else { Rejection.uncertain }
+  // A large commit can run out of memory as it's saved, and that mustn't end the session.
+  tasks.isolated(() => {
+    database.change(
+      rules.no_caller(),
+      (state, _) => state.commit(session.base, session.draft),
+    ) catch error.Error(failure) {
+      Log.line("can't save a commit: {failure}")
+      fail if failure.had_no_effect() { Rejection.unsaved } else { Rejection.uncertain }
+    }
+  }) catch tasks.StopReport(stop) {
+    fail if stop.had_side_effect { Rejection.uncertain } else { Rejection.unsaved }
   }
 }

@@ -32,7 +32,7 @@ pub type Rejection =
   | busy                // The server is stopping, or has too many replays waiting.
   | full                // A quota, or the server's memory, is used up.
   | unsaved             // The change couldn't be saved.
-  | uncertain           // The disk failed, and the change may or may not have been saved.
+  | uncertain           // Saving failed partway, and the change may or may not have been saved.
 
 fn Part.words(self) -> Text {
   match self {

@@ -30,6 +30,11 @@ pub data Table {
 
 pub fn Table.uses_axis(self, name: Name) -> Bool { @speed_axis == name or @load_axis == name }
 
+// Roughly how many bytes it takes: four for a cell, and some more for each row and for the rest.
+pub fn Table.memory_size(self) -> u16 {
+  u16(@grid.rows.size * (4 * @grid.speeds.points.size + 64) + 1_024)
+}
+
 // Returns the table resampled onto new points for the named axis.
 pub fn Table.on_moved_axis(self, name: Name, moved: Axis, version: Int) -> Table {
   claim result == Table { ..self, grid: result.grid, version }

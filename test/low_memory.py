@@ -1,0 +1,105 @@
+#!/usr/bin/env python3
+"""Runs the built server out of memory and of connections. It has to refuse, and lose no session.
+
+The test runner sets PROGRAM and PORT.
+"""
+import os
+import socket
+import subprocess
+
+PROGRAM, PORT = os.environ["PROGRAM"], int(os.environ["PORT"])
+MEMORY = "64M"
+CONNECTIONS = 4  # Half of the memory is for connections, at 8 MiB each.
+TABLES = 500  # These take about a seventh of the memory.
+
+
+class Client:
+    def __init__(self):
+        self.stream = socket.create_connection(("127.0.0.1", PORT), timeout=60).makefile("rw")
+
+    def receive(self):
+        return self.stream.readline().strip()
+
+    def ask(self, *words):
+        self.stream.write(" ".join(map(str, words)) + "\n")
+        self.stream.flush()
+        return self.receive()
+
+    def expect(self, reply, *words):
+        found = self.ask(*words)
+        assert found == reply, f"{words[:4]} gave {found}"
+
+
+def start():
+    server = subprocess.Popen(
+        [PROGRAM, "--port", str(PORT), "--data", "data"],
+        stdout=subprocess.PIPE,
+        env={**os.environ, "STET_MEMORY": MEMORY},
+    )
+    assert server.stdout.readline().startswith(b"listening on")
+    return server
+
+
+def commit_first_table(client):
+    client.expect("OK 0", "BEGIN")
+    client.expect("OK", "AXIS rpm speed", *range(0, 640, 10))
+    client.expect("OK", "AXIS map load", *range(0, 640, 10))
+    client.expect("OK", "TABLE spark rpm map 1")
+    client.expect("OK 1", "COMMIT")
+
+
+def add_tables(client, count):
+    """Begins a session, and returns the number of tables that there was memory for."""
+    client.expect("OK 1", "BEGIN")
+    for i in range(count):
+        if (reply := client.ask(f"TABLE t{i} rpm map 2000000000")) != "OK":
+            assert reply == "ERR full", reply
+            return i
+    return count
+
+
+server = start()
+try:
+    small, large, hog, last_hog = clients = [Client() for _ in range(CONNECTIONS)]
+    commit_first_table(small)
+    for client in clients:
+        client.expect("OK 1", "LOOKUP spark 0 0")
+    assert Client().receive() == "BYE full"
+
+    small.expect("OK 1", "BEGIN")
+    small.expect("OK 4096", "SET spark * * 2000000000")
+    assert add_tables(large, TABLES) == TABLES
+    assert add_tables(hog, 999) == 999
+    assert 200 < add_tables(last_hog, 999) < 999
+
+    # With no room, whatever would add data is refused, and reads go on.
+    small.expect("ERR full", "SET spark * * 3")
+    large.expect("ERR full", "POINTS 1 1")
+    large.expect("ERR unsaved", "COMMIT")
+    small.expect("OK 2000000000", "LOOKUP spark 0 0")
+
+    # Drops go on too. These make room for a small edit, but not for resampling many tables.
+    for i in range(200):
+        last_hog.expect("OK", f"DROP TABLE t{i}")
+    large.expect("OK 4096", "SET t0 * * 5")
+    hog.expect("ERR full", "MOVE rpm 10 11")
+
+    # Once there's room, the sessions carry on from where they were.
+    last_hog.expect("OK", "ABORT")
+    hog.expect("OK", "ABORT")
+    small.expect("OK 2", "COMMIT")
+    large.expect("OK 3", "COMMIT")
+
+    server.kill()
+    server.wait()
+    server = start()
+    reader = Client()
+    reader.expect("OK 2000000000", "LOOKUP spark 0 0")
+    reader.expect("OK 5", "LOOKUP t0 0 0")
+    reader.expect("OK 3", "BEGIN")
+    reader.expect(f"OK {TABLES + 1}", "MOVE rpm 10 11")
+
+    server.terminate()
+    assert server.wait(30) == 0
+finally:
+    server.kill()
