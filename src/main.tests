@@ -66,7 +66,8 @@ test "a session sees the version that it began from and its own edits, and other
 
 test "edits need a session, which a typo doesn't end, but an abort or a hang-up does" {
   with_server(() => {
-    expect send("ann", each("AXIS rpm speed 1 2", "COMMIT", "ABORT")) == "ERR no_session"
+    expect send("ann", each("AXIS rpm speed 1 2", "CHECK", "PAGE 0 1", "COMMIT", "ABORT"))
+      == "ERR no_session"
     send_all("ann", ["BEGIN", "AXIS rpm speed 1 2"])
     expect send("ann", "BEGIN") == "ERR in_session"
     expect send("ann", "COMIT") == "ERR unknown"

@@ -1,0 +1,40 @@
+import ./axis { Axis }
+
+fn client_with_an_edit() -> Client {
+  var base = Calibration.empty()
+  base.add_axis("rpm", Axis(:speed, [1000, 2000]))
+  base.add_axis("map", Axis(:load, [200, 600]))
+  base.add_table("spark", "rpm", "map", [0])
+
+  var client = Client { session: Session(base) }
+  expect client.ask("SET spark * * 7") == "OK 4"
+  expect client.ask("POINTS 1000 200") == "OK 1"
+  client
+}
+
+fn Client.ask(edit self, line: Str) -> Text {
+  @respond(protocol.parse(line)) catch rejection { "ERR {rejection.words()}" }
+}
+
+// A shutdown cancels a replay that outlasts it. No scene can show that, as work takes no time
+// there.
+test "a replay that's canceled is refused as busy, and leaves no pages" {
+  var client = client_with_an_edit()
+  reply = tasks.limit_waits(1s, () => {
+    _ = tasks.sleep(2s)
+    client.ask("REPLAY")
+  })
+
+  expect reply == "ERR busy"
+  expect client.ask("PAGE 0 9") == "ERR no_replay"
+  expect client.ask("REPLAY") == "OK 1 1"
+}
+
+test "a replay's pages outlast a refused edit, a refused replay and a repeated point" {
+  var client = client_with_an_edit()
+  expect client.ask("REPLAY") == "OK 1 1"
+  expect client.ask("SCALE spark * * 2000000000") == "ERR overflow"
+  expect client.ask("REPLAY fuel") == "ERR missing table fuel"
+  expect client.ask("POINTS 1000 200") == "OK 1"
+  expect client.ask("PAGE 0 9") == "LIST 1\nspark 1000 200 0 7 7"
+}
