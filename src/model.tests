@@ -28,6 +28,7 @@ type Action =
   | move(axis: Int, index: Int, to: Int)
   | range(table: Int, high: Int)
   | slope(table: Int, rise: Int)
+  | remake(table: Int)  // Drops the table, and makes it again as it was.
 
 // ## The model
 
@@ -81,6 +82,7 @@ fn Work.act(edit self, action: Action) -> Bool {
     })
     :range(table, high) => @sheet(table).high = high
     :slope(table, rise) => @sheet(table).rise = rise
+    :remake(table) => @sheet(table).cells = was.sheets[table].cells
     :move(axis, index, to) => {
       var points = copy was.axes[axis]
       points[index] = to
@@ -160,7 +162,18 @@ fn Version.request(self, action: Action) -> Text {
     :move(axis, index, to) => "MOVE a{axis} {@axes[axis][index]} {to}"
     :range(table, high) => "RANGE t{table} -99 {high}"
     :slope(table, rise) => "SLOPE t{table} speed {rise} 2\nSLOPE t{table} load {rise} 2"
+    :remake(table) =>
+      "DROP LIMIT t0 t2\nDROP TABLE t{table}\n{@definition(table)}\nLIMIT t0 t2 {@margin}"
   }
+}
+
+fn Version.definition(self, table: Int) -> Text {
+  sheet = @sheets[table]
+  [
+    "TABLE t{table} a{speed_axes[table]} a{load_axis} {spaced(sheet.cells)}",
+    @request(:range(table, sheet.high)),
+    @request(:slope(table, sheet.rise)),
+  ].join("\n")
 }
 
 fn expect_to_see(client: Int, version: Version) {
@@ -189,11 +202,7 @@ fn set_up() -> Version {
     )
   }
 
-  for table, sheet in version.sheets {
-    requests.add("\nTABLE t{table} a{speed_axes[table]} a{load_axis} {spaced(sheet.cells)}")
-    requests.add("\n{version.request(:range(table, sheet.high))}")
-    requests.add("\n{version.request(:slope(table, sheet.rise))}")
-  }
+  for table in 0..3 { requests.add("\n{version.definition(table)}") }
 
   expect not send(0, "{requests}\nLIMIT t0 t2 {version.margin}\nCOMMIT").contains("ERR")
   version
@@ -201,12 +210,13 @@ fn set_up() -> Version {
 
 fn random_action(edit rng: random.Rng) -> Action {
   which = rng.below(3)
-  match rng.below(10) {
+  match rng.below(11) {
     0..=2 => :set(which, rng.below(9), rng.below(41) - 20)
     3 => :scale(which, 50 + rng.below(101))
     4 => :smooth(which)
     5 => :range(which, rng.below(40))
     6 => :slope(which, rng.below(60))
+    7 => :remake(which)
     else => :move(which, rng.below(3), rng.below(10))
   }
 }
@@ -247,7 +257,12 @@ test "the server agrees with a plain model" (seed: u32) {
         else => {
           action = random_action(edit rng)
           reply = send(client, work.draft.request(action))
-          expect if work.act(action) { reply.starts_with("OK") } else { reply == "ERR order\n" }
+          expect if work.act(action) {
+            reply.starts_with("OK") and not reply.contains("ERR")
+          } else {
+            reply == "ERR order\n"
+          }
+
           expect_to_see(client, work.draft)
           sessions[who] = work
         }
