@@ -76,13 +76,21 @@ inline fn rewrite(grid: Grid, region: Region, value: fn(Size, Size) -> i128) -> 
 
 // ## Setting
 
+// How many of the region's cells come before this one of them, going a row at a time.
+spec fn Region.cells_before(self, grid: Grid, row: Int, column: Int) -> Int {
+  opaque
+
+  require 0 <= row < grid.loads.points.size, 0 <= column < grid.speeds.points.size
+
+  @loads.among_first(grid.loads, row) * @width(grid) + @speeds.among_first(grid.speeds, column)
+}
+
 pub spec fn is_set(before: Grid, after: Grid, region: Region, values: [Cell]) -> Bool {
   differs_only_in(region, before, after) and every row, cells in after.rows {
     every column, cell in cells {
-      earlier_cells = region.loads.among_first(after.loads, row) * region.width(before)
-        + region.speeds.among_first(after.speeds, column)
       if region.covers(before, row, column) {
-        values.get(if values.size == 1 { 0 } else { earlier_cells }) == cell
+        values.get(if values.size == 1 { 0 } else { region.cells_before(before, row, column) })
+          == cell
       }
     }
   }
@@ -101,6 +109,16 @@ pub fn set(grid: Grid, region: Region, values: [Cell]) -> Grid {
   width = count_points(grid.speeds, region.speeds)
   proof span_is_a_run(grid.loads, region.loads)
   proof span_is_a_run(grid.speeds, region.speeds)
+
+  // A cell's offset from the region's corner gives its place among the values.
+  prove every row in 0..grid.loads.points.size {
+    every column in 0..grid.speeds.points.size {
+      if region.covers(grid, row, column) {
+        region.cells_before(grid, row, column) == (row - top) * width + column - left
+      }
+    }
+  }
+
   rewrite(grid, region, (row, column) => values[(row - top) * width + column - left])
 }
 

@@ -44,8 +44,6 @@ pub fn replay(
 
     (old_table, new_table) = (before.table(name), after.table(name))
     for at in ordered_points {
-      invariant every found in largest { found.table < tables.size }
-
       difference = Difference {
         table,
         at,

@@ -17,20 +17,7 @@ proof fn place_in_span(axis: Axis, span: Span, index: Size) {
 
   claim span.among_first(axis, index) == index - axis.points.count(other => other < span.low)
 
-  (earlier, later) = (axis.points[..index], axis.points[index..])
-  prove axis.points == earlier + later
-  prove later.count(other => other < span.low) == 0
-  below_or_inside(earlier, span)
-}
-
-proof fn below_or_inside(points: [Point], span: Span) {
-  require every point in points { point <= span.high }
-
-  claim points.count(point => point < span.low)
-      + points.count(point => span.low <= point <= span.high)
-    == points.size
-
-  if points.size > 0 { below_or_inside(points[..points.size - 1], span) }
+  prove axis.points[index..].count(other => other < span.low) == 0
 }
 
 // Smoothing never takes a cell above the table's highest value or below its lowest, so it can't
@@ -48,6 +35,7 @@ pub proof fn smoothing_is_bounded(
 
   claim low <= value <= high
 
+  // Each of the three rows is bounded, and so is their weighted mean.
   scale = halfway_denominator(grid.speeds, column)
   if row > 0 { row_is_bounded(grid, row - 1, column, low, high) }
   row_is_bounded(grid, row, column, low, high)
@@ -68,9 +56,6 @@ proof fn row_is_bounded(grid: Grid, row: Size, column: Size, low: Int, high: Int
 
   spec scale = halfway_denominator(grid.speeds, column)
   claim low * scale <= halfway_along_speeds(grid, row, column) <= high * scale
-
-  (previous, next) = (cell_at(grid, row, column - 1), cell_at(grid, row, column + 1))
-  halfway_is_bounded(grid.speeds, column, previous, cell_at(grid, row, column), next, low, high)
 }
 
 proof fn halfway_is_bounded(

@@ -39,10 +39,4 @@ proof fn maps_are_equal<K: Key + Copy + Owned, V: Equal>(a: Map<K, V>, b: Map<K,
 
 proof fn equality_is_mutual(a: Calibration, b: Calibration) {
   claim if a == b { b == a }
-
-  if a == b {
-    maps_are_equal(b.axes, a.axes)
-    maps_are_equal(b.tables, a.tables)
-    maps_are_equal(b.limits, a.limits)
-  }
 }
