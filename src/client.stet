@@ -140,6 +140,9 @@ fn commit(session: Session) -> Int {
   }
 
   claim if succeeds { saved_state.Database.change returned _ }
+  claim if succeeds {
+    any State.commit(_, _, _) returned revision { revision == result }
+  }
 
   // A large commit can run out of memory as it's saved, and that mustn't end the session.
   tasks.isolated(() => {

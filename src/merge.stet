@@ -22,6 +22,9 @@ pub fn merge(base: Calibration, mine: Calibration, theirs: Calibration) -> Calib
     not edits_on_changed_axis(base, mine, theirs) and not edits_on_changed_axis(base, theirs, mine)
   }
 
+  // A version that a committed table has had isn't given out by a later session.
+  claim if succeeds { result.last_version >= theirs.last_version }
+
   if find_clash(base.axes, mine.axes, theirs.axes) is some(name) {
     fail Rejection.conflict(:axis(name))
   }
