@@ -97,13 +97,22 @@ A commit can be refused with one of these. src/rejection.stet explains every oth
 
 ## What's proved, and what's tested
 Proved, for every input:
-- An axis always increases strictly. Every table matches its axes in size, and is on their current points.
-- A lookup at a grid point returns exactly the stored integer. Any lookup is the nearest integer to the interpolation, and can't overflow.
-- After a move, each cell of each table on that axis is what the old table gave at the cell's operating point. Cells that didn't move keep their values, and other tables are untouched.
-- Setting, scaling and smoothing leave the cells outside the region alone. A scaled cell is the nearest integer to the exact product, so it's never wrapped or clamped. A refused edit leaves the draft as it was.
-- A merge that succeeds loses neither side's changes, and never joins one side's axis change with the other's edit to a table on that axis.
-- If the last commit kept its ranges, slopes and limits, so does the next, and the check refuses only a calibration that breaks one. Then no lookup, at any speed and load, leaves a range or passes a limit.
+- **Tables.** An axis always increases strictly. Every table matches its axes in size, and is on their current points.
+- **Lookups.** A lookup at a grid point returns exactly the stored integer. Any lookup is the nearest integer to the interpolation, and can't overflow.
+- **Edits.** src/effects.stet says when each edit is accepted and what it changes. It changes nothing else, so an edit to a table's cells, or a move, keeps every range, slope and limit. A refused edit leaves the draft as it was.
+- **Values.** `TABLE` and `SET` store the given values, in order. A scaled cell is the nearest integer to the exact product, and `SCALE` overflows only if one of those doesn't fit. A smoothed cell is the nearest integer to its weighted mean, and is never above the table's highest cell or below its lowest. Cells outside the region are left alone.
+- **Moves.** After a move, each cell of each table on that axis is what the old table gave at the cell's operating point. Cells that didn't move keep their values, and other tables and axes are untouched.
+- **Conflicts.** A table that a session has edited, or dropped and made again, counts as changed whatever commands follow. A merge that succeeds loses neither side's changes, and never joins one side's axis change with the other's edit to a table on that axis. It's refused only for that, for a part that both sides changed, for a limit on a table that the other side dropped, or for a quota.
+- **Commits.** Only `COMMIT` saves anything, and it isn't confirmed unless the store says that it's saved. The saved rows read back as exactly what was merged and checked. The check refuses only a calibration that breaks a range, a slope or a limit.
+- **Saved data.** Starting from an empty folder, every saved calibration keeps its ranges, slopes and limits. So no lookup in one, at any speed and load, leaves a range or passes a limit.
+- **Panics.** No index or sum in the server's own code can fail. Three `panic` calls say what's assumed instead: that the saved parts agree, that there are fewer than 2^63 edits, and that a limit's excess fits in 64 bits.
+
+Where the proofs stop:
+- They start from a parsed request. They don't cover a reply's words, or which reason a refusal gives.
+- They take the store's word that it keeps the rows it's given.
+- They suppose that there's enough memory and a working disk. Without those, a valid request can be refused.
+- The merge finds others' changes by comparing the latest commit with the version that a session began from. That this shows what several commits in a row did is only tested, and NOTES.md says what it leaves out.
 
 Checked on every commit: the rows about to be saved agree with each other.
 
-The rest is only tested. That includes parsing and replies, that each command calls the right function, the values that `SET` and `SMOOTH` store, the ranking of a replay, that a commit goes through the merge and independent sessions do merge, and that a commit is saved whole and survives a crash. The tests compare the server with a plain model, race sessions, simulate disk faults, and run the built server with every quota full.
+The rest is only tested. That includes parsing and replies, that a connection hands each edit to its session and reads from the right version, `CHECK`, the ranking of a replay, and that a commit is saved whole and survives a crash. The tests compare the server with a plain model, race sessions, simulate disk faults and cancel a replay. They also run the built server with every quota full, and until it's out of memory and connections.
