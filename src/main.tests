@@ -317,6 +317,40 @@ test "two changes to one limit conflict" {
   })
 }
 
+test "setting a limit as it was conflicts with a change to it, whichever is committed first" {
+  with_server(() => {
+    set_up()
+    send_all("owner", ["BEGIN", "LIMIT spark knock 5", "COMMIT"])
+    send_all("ann", ["BEGIN", "LIMIT spark knock 5"])
+    send_all("bo", ["BEGIN", each("DROP LIMIT spark knock", "LIMIT spark knock -100")])
+    (first, second) = each(("bo", "ann"), ("ann", "bo"))
+    expect send(first, "COMMIT") == "OK 3"
+    expect send(second, "COMMIT") == "ERR conflict limit spark knock"
+  })
+}
+
+test "making an axis again as it was conflicts with a change to it, whichever is committed first" {
+  with_server(() => {
+    send_all("owner", ["BEGIN", "AXIS rpm speed 1000 2000", "COMMIT"])
+    send_all("ann", ["BEGIN", "DROP AXIS rpm", "AXIS rpm speed 1000 2000"])
+    send_all("bo", ["BEGIN", each("DROP AXIS rpm", "MOVE rpm 2000 2500")])
+    (first, second) = each(("bo", "ann"), ("ann", "bo"))
+    expect send(first, "COMMIT") == "OK 2"
+    expect send(second, "COMMIT") == "ERR conflict axis rpm"
+  })
+}
+
+test "moving a point there and back conflicts with a new table on its axis" {
+  with_server(() => {
+    set_up()
+    send_all("ann", ["BEGIN", "TABLE boost rpm map 0"])
+    send_all("bo", ["BEGIN", "MOVE rpm 2000 2500"])
+    if each(true, false) { send_all("bo", ["COMMIT", "BEGIN"]) }
+    send_all("bo", ["MOVE rpm 2500 2000", "COMMIT"])
+    expect send("ann", "COMMIT") == "ERR conflict table boost"
+  })
+}
+
 test "a refused edit says why, and leaves nothing to commit" {
   with_server(() => {
     set_up()
