@@ -6,6 +6,7 @@ import ./edits { Edit }
 import ./grid { is_resampling }
 import ./numbers { Name, Pair }
 import ./regions { is_scaled, is_set, is_smoothed, products_fit }
+import ./rejection { Part }
 import ./table { Table }
 
 // ## When an edit is accepted
@@ -110,6 +111,14 @@ pub spec fn leaves_the_rest(before: Calibration, after: Calibration, command: Ed
     and every pair: Pair {
       touches_limit(command, pair) or after.limits.get(pair) == before.limits.get(pair)
     }
+}
+
+pub spec fn touches(draft: Calibration, command: Edit, part: Part) -> Bool {
+  match part {
+    :axis(name) => touches_axis(command, name)
+    :table(name) => touches_table(draft, command, name)
+    :limit(pair) => touches_limit(command, pair)
+  }
 }
 
 spec fn touches_axis(command: Edit, axis: Name) -> Bool {

@@ -28,7 +28,8 @@ type Action =
   | move(axis: Int, index: Int, to: Int)
   | range(table: Int, high: Int)
   | slope(table: Int, rise: Int)
-  | remake(table: Int)  // Drops the table, and makes it again as it was.
+  | limit(margin: Int)
+  | remake(table: Int)  // Drops the limit and the table, and makes them again as they were.
 
 // ## The model
 
@@ -82,7 +83,11 @@ fn Work.act(edit self, action: Action) -> Bool {
     })
     :range(table, high) => @sheet(table).high = high
     :slope(table, rise) => @sheet(table).rise = rise
-    :remake(table) => @sheet(table).cells = was.sheets[table].cells
+    :limit(margin) => {
+      @draft.margin = margin
+      @touched.add("limit")
+    }
+    :remake(table) => @touched.extend(["table {table}", "limit"])
     :move(axis, index, to) => {
       var points = copy was.axes[axis]
       points[index] = to
@@ -140,6 +145,7 @@ fn commit(edit committed: Version, work: Work) -> Text {
     if work.touched.has("table {i}") { next.sheets[i] = work.draft.sheets[i] }
   }
 
+  if work.touched.has("limit") { next.margin = work.draft.margin }
   if next.first_broken_rule() is some(rule) { return "ERR {rule}" }
   committed = next
   "OK"
@@ -162,6 +168,7 @@ fn Version.request(self, action: Action) -> Text {
     :move(axis, index, to) => "MOVE a{axis} {@axes[axis][index]} {to}"
     :range(table, high) => "RANGE t{table} -99 {high}"
     :slope(table, rise) => "SLOPE t{table} speed {rise} 2\nSLOPE t{table} load {rise} 2"
+    :limit(margin) => "LIMIT t0 t2 {margin}"
     :remake(table) =>
       "DROP LIMIT t0 t2\nDROP TABLE t{table}\n{@definition(table)}\nLIMIT t0 t2 {@margin}"
   }
@@ -210,13 +217,14 @@ fn set_up() -> Version {
 
 fn random_action(edit rng: random.Rng) -> Action {
   which = rng.below(3)
-  match rng.below(11) {
+  match rng.below(12) {
     0..=2 => :set(which, rng.below(9), rng.below(41) - 20)
     3 => :scale(which, 50 + rng.below(101))
     4 => :smooth(which)
     5 => :range(which, rng.below(40))
     6 => :slope(which, rng.below(60))
     7 => :remake(which)
+    8 => :limit(2 + rng.below(3))
     else => :move(which, rng.below(3), rng.below(10))
   }
 }

@@ -1,8 +1,9 @@
 // A client's edits, from BEGIN until they're committed.
 import ./calibration { Calibration }
 import ./edits { Edit }
-import ./effects { touches_table }
+import ./effects { touches, touches_table }
 import ./numbers { Name }
+import ./rejection { Part }
 import ./replay { Report }
 
 // `base` is the committed version that the session began from, and `draft` has its edits. `report`
@@ -33,6 +34,15 @@ pub proof fn edited_table_differs(session: Session, name: Name) {
   claim session.draft.tables.get(name) != session.base.tables.get(name)
 }
 
+// If the base has this part, the draft differs from it there.
+pub spec fn Session.shows_edit(self, part: Part) -> Bool {
+  match part {
+    :axis(name) => not @base.axes.has(name) or @draft.axes.get(name) != @base.axes.get(name)
+    :table(name) => not @base.tables.has(name) or @draft.tables.get(name) != @base.tables.get(name)
+    :limit(pair) => not @base.limits.has(pair) or @draft.limits.get(pair) != @base.limits.get(pair)
+  }
+}
+
 pub fn Session.new(committed: Calibration) -> Session {
   claim identical(result.base, committed) and identical(result.draft, committed)
 
@@ -45,6 +55,12 @@ pub fn Session.apply(edit self, command: Edit) -> Text {
   claim if succeeds {
     every name: Name {
       if touches_table(old @draft, command, name) { @has_edited(name) }
+    }
+  }
+
+  claim if succeeds {
+    every part: Part {
+      if touches(old @draft, command, part) { @shows_edit(part) }
     }
   }
 
