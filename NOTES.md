@@ -19,8 +19,8 @@ SPEC.md is a short brief. These are the choices that its owner is most likely to
 - A limit is compared before rounding, so it can refuse two tables that are less than a count apart even if every rounded lookup would pass. Its margin may be negative, and a table can't limit itself.
 - Rules are checked against the latest commit, and not the version that a session began from. So a commit can be refused for someone else's change to a limiting table, which the session's own reads don't show.
 - Each broken rule is reported once, at its first place by load and then speed.
-- Any edit to a table or its range or slopes counts for conflicts, even if it changes no value, and so does dropping a table and making it again. A limit counts only if its margin ends up different, and an axis only if its points or its kind do. So moving a point there and back conflicts with edits to the tables that it resampled, but not with a new table on that axis.
-- A table that's made and then dropped while a session is open doesn't count. If two overlapping sessions make a table with the same name, axes, cells and rules, a third may not notice that one has been dropped and the other committed in its place.
+- Any edit to an axis, a limit, or a table or its range or slopes counts for conflicts, even if it changes no value. So does moving a point there and back, or dropping a part and making it again.
+- A part that's made and then dropped while a session is open doesn't count. If two overlapping sessions make a part with the same name and contents, a third may not notice that one has been dropped and the other committed in its place.
 - Each `MOVE` resamples the draft as it then is, so moving a point back doesn't restore what was lost. An end point that moves outward keeps its values.
 - Smoothing weighs neighbors by distance, which is 1:2:1 on an even axis and leaves a plane unchanged on any. An edge cell is smoothed only along its edge, so a corner never changes.
 - A region with no cells is refused.

@@ -102,7 +102,7 @@ Proved, for every input:
 - **Edits.** src/effects.stet says when each edit is accepted and what it changes. It changes nothing else, so an edit to a table's cells, or a move, keeps every range, slope and limit. A refused edit leaves the draft as it was.
 - **Values.** `TABLE` and `SET` store the given values, in order. A scaled cell is the nearest integer to the exact product, and `SCALE` overflows only if one of those doesn't fit. A smoothed cell is the nearest integer to its weighted mean, and is never above the table's highest cell or below its lowest. Cells outside the region are left alone.
 - **Moves.** After a move, each cell of each table on that axis is what the old table gave at the cell's operating point. Cells that didn't move keep their values, and other tables and axes are untouched.
-- **Conflicts.** A table that a session has edited, or dropped and made again, counts as changed whatever commands follow. A merge that succeeds loses neither side's changes, and never joins one side's axis change with the other's edit to a table on that axis. It's refused only for that, for a part that both sides changed, for a limit on a table that the other side dropped, or for a quota.
+- **Conflicts.** An axis, table or limit that a session has edited, or dropped and made again, counts as changed whatever commands follow. A merge that succeeds loses neither side's changes, and never joins one side's axis change with the other's edit to a table on that axis. It's refused only for that, for a part that both sides changed, for a limit on a table that the other side dropped, or for a quota.
 - **Commits.** Only `COMMIT` saves anything, and it isn't confirmed unless the store says that it's saved. The saved rows read back as exactly what was merged and checked. The check refuses only a calibration that breaks a range, a slope or a limit.
 - **Saved data.** Starting from an empty folder, every saved calibration keeps its ranges, slopes and limits. So no lookup in one, at any speed and load, leaves a range or passes a limit.
 - **Panics.** No index or sum in the server's own code can fail. Three `panic` calls say what's assumed instead: that the saved parts agree, that there are fewer than 2^63 edits, and that a limit's excess fits in 64 bits.

@@ -7,7 +7,11 @@ pub const max_points = 64
 
 pub type Quantity = speed | load
 
-pub type Axis { pub readonly quantity: Quantity, pub readonly points: List<Point> }
+pub type Axis {
+  pub readonly quantity: Quantity,
+  pub readonly points: List<Point>,
+  pub readonly version: Int = 0,  // Calibration explains versions.
+}
   claim 2 <= @points.size <= max_points
   // An axis always increases strictly.
   // allow(slow-guard): the claim above keeps the points few.
@@ -29,6 +33,8 @@ pub fn Axis.new(quantity: Quantity, points: [Point]) -> Axis {
 
   Axis { quantity, points: copy points }
 }
+
+pub fn Axis.with_version(self, version: Int) -> Axis { Axis { ..self, version } }
 
 // `from` is a point of the axis, and no other point is on the way to `to`, or at it.
 pub spec fn Axis.can_move(self, from: Point, to: Point) -> Bool {

@@ -2,6 +2,7 @@
 // so one is cheap to copy.
 import ./axis { Axis, is_moved }
 import ./grid { Grid, is_resampling }
+import ./limit { Limit }
 import ./numbers { Cell, Margin, Name, Pair, Point }
 import ./rejection { Part, Rejection }
 import ./table { Table }
@@ -14,15 +15,16 @@ const max_limits = 1_000
 pub type Calibration {
   pub readonly axes: Map<Name, Axis> = Map(),
   pub readonly tables: Map<Name, Frozen<Table>> = Map(),
-  pub readonly limits: Map<Pair, Margin> = Map(),
-  // The highest version that any table has had. It outlasts a dropped table, so that one which is
-  // made again can't be taken for the original.
+  pub readonly limits: Map<Pair, Limit> = Map(),
+  // Each edit gives its axis, tables or limit a new version, so that it conflicts with another
+  // session's even if it changed nothing else. This is the highest so far. It outlasts a dropped
+  // part, so that one which is made again can't be taken for the original.
   pub readonly last_version: Int = 0,
 }
   // Every table is on the current points of the axes that it names.
   claim every _, table in @tables { is_on_axes(table, @axes) }
   claim every pair, _ in @limits { @tables.has(pair.lower) and @tables.has(pair.upper) }
-  claim every _, table in @tables { table.version <= @last_version }
+  claim has_versions_up_to(@last_version, @axes, @tables, @limits)
   claim @axes.size <= max_axes, @tables.size <= max_tables, @limits.size <= max_limits
 
 fn is_on_axes(table: Table, axes: Map<Name, Axis>) -> Bool {
@@ -34,7 +36,7 @@ pub fn Calibration.empty() -> Calibration { Calibration {} }
 pub spec fn can_be_joined(
   axes: Map<Name, Axis>,
   tables: Map<Name, Frozen<Table>>,
-  limits: Map<Pair, Margin>,
+  limits: Map<Pair, Limit>,
 ) -> Bool {
   axes.size <= max_axes
     and tables.size <= max_tables
@@ -43,12 +45,23 @@ pub spec fn can_be_joined(
     and every pair, _ in limits { tables.has(pair.lower) and tables.has(pair.upper) }
 }
 
+pub spec fn has_versions_up_to(
+  last: Int,
+  axes: Map<Name, Axis>,
+  tables: Map<Name, Frozen<Table>>,
+  limits: Map<Pair, Limit>,
+) -> Bool {
+  (every _, axis in axes { axis.version <= last })
+    and (every _, table in tables { table.version <= last })
+    and every _, limit in limits { limit.version <= last }
+}
+
 // Puts parts together, if they agree with each other. Versions up to `used_version` won't be given
-// out again, even if none of these tables has them.
+// out again, even if none of these parts has them.
 pub fn Calibration.new(
   take axes: Map<Name, Axis>,
   take tables: Map<Name, Frozen<Table>>,
-  take limits: Map<Pair, Margin>,
+  take limits: Map<Pair, Limit>,
   used_version: Int,
 ) -> Calibration {
   claim succeeds == can_be_joined(axes, tables, limits)
@@ -59,7 +72,7 @@ pub fn Calibration.new(
   }
 
   claim if succeeds { result.last_version >= used_version }
-  claim if succeeds and (every _, table in tables { table.version <= used_version }) {
+  claim if succeeds and has_versions_up_to(used_version, axes, tables, limits) {
     result.last_version == used_version
   }
 
@@ -68,15 +81,18 @@ pub fn Calibration.new(
   }
 
   var last_version = used_version
+  for _, axis in axes { last_version = max(last_version, axis.version) }
   for name, table in tables {
     if not is_on_axes(table, axes) { fail Rejection.conflict(:table(name)) }
     last_version = max(last_version, table.version)
   }
 
-  for pair, _ in limits {
+  for pair, limit in limits {
     if not tables.has(pair.lower) or not tables.has(pair.upper) {
       fail Rejection.conflict(:limit(pair))
     }
+
+    last_version = max(last_version, limit.version)
   }
 
   Calibration { axes, tables, limits, last_version }
@@ -90,10 +106,19 @@ pub fn Calibration.table(self, name: Name) -> Frozen<Table> {
   @tables.get(name) else fail Rejection.missing(:table(name))
 }
 
-pub fn Calibration.add_axis(edit self, name: Name, take axis: Axis) {
+pub spec fn Calibration.version_of(self, part: Part) -> Int? {
+  match part {
+    :axis(name) => @axes.get(name)?.version
+    :table(name) => @tables.get(name)?.version
+    :limit(pair) => @limits.get(pair)?.version
+  }
+}
+
+pub fn Calibration.add_axis(edit self, name: Name, axis: Axis) {
   if @axes.has(name) { fail Rejection.exists(:axis(name)) }
   if @axes.size >= max_axes { fail Rejection.full }
-  @axes[name] = axis
+  @last_version += 1
+  @axes[name] = axis.with_version(@last_version)
 }
 
 pub fn Calibration.add_table(
@@ -150,10 +175,10 @@ pub fn Calibration.move_point(edit self, axis_name: Name, from: Point, to: Point
 
   claim every name, _ in @tables { (old @tables).has(name) }
 
-  moved = @axis(axis_name).with_point_moved(from, to)
+  version = @last_version.checked_add(1) else panic("there are fewer than 2^63 edits")
+  moved = @axis(axis_name).with_point_moved(from, to).with_version(version)
   var axes = copy @axes, tables = Map<Name, Frozen<Table>>()
   axes[axis_name] = moved
-  version = @last_version.checked_add(1) else panic("there are fewer than 2^63 edits")
   for name, table in @tables {
     invariant every _, done in tables { is_on_axes(done, axes) }
 
@@ -173,7 +198,8 @@ pub fn Calibration.set_limit(edit self, pair: Pair, margin: Margin) {
   if not @tables.has(pair.upper) { fail Rejection.missing(:table(pair.upper)) }
   if pair.lower == pair.upper { fail Rejection.bad }
   if @limits.size >= max_limits and not @limits.has(pair) { fail Rejection.full }
-  @limits[pair] = margin
+  @last_version += 1
+  @limits[pair] = Limit { margin, version: @last_version }
 }
 
 // Removes a part that no other part needs.

@@ -10,9 +10,9 @@ import ./table { Range, Slope, Table }
 
 pub spec fn is_sound(calibration: Calibration) -> Bool {
   (every _, table in calibration.tables { keeps_own_rules(table) })
-    and every pair, margin in calibration.limits {
+    and every pair, rule in calibration.limits {
       (lower, upper) = (calibration.tables[pair.lower], calibration.tables[pair.upper])
-      limit.holds_on_grid_lines(lower.grid, upper.grid, margin)
+      limit.holds_on_grid_lines(lower.grid, upper.grid, rule.margin)
     }
 }
 
@@ -57,9 +57,10 @@ pub proof fn lookups_keep_limits(calibration: Calibration, pair: Pair, speed: Po
 
   spec lower = calibration.tables[pair.lower].grid
   spec upper = calibration.tables[pair.upper].grid
-  claim lower.lookup(speed, load) + calibration.limits[pair] <= upper.lookup(speed, load)
+  spec margin = calibration.limits[pair].margin
+  claim lower.lookup(speed, load) + margin <= upper.lookup(speed, load)
 
-  limit.holds_everywhere(lower, upper, calibration.limits[pair], speed, load)
+  limit.holds_everywhere(lower, upper, margin, speed, load)
 }
 
 // ## Finding what's broken
@@ -74,12 +75,12 @@ pub fn find_violations(before: Calibration, after: Calibration) -> List<Violatio
     if before.tables.get(name) != table { found.append(check_table(name, table)) }
   }
 
-  for pair, margin in after.limits {
+  for pair, rule in after.limits {
     (lower, upper) = (after.tables[pair.lower], after.tables[pair.upper])
-    is_unchanged = before.limits.get(pair) == margin
+    is_unchanged = before.limits.get(pair) == rule
       and before.tables.get(pair.lower) == lower
       and before.tables.get(pair.upper) == upper
-    if not is_unchanged and limit.find_excess(lower.grid, upper.grid, margin) is some(excess) {
+    if not is_unchanged and limit.find_excess(lower.grid, upper.grid, rule.margin) is some(excess) {
       found.push(:limit(pair, excess.at, excess.amount))
     }
   }

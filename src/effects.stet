@@ -50,7 +50,9 @@ spec fn is_on_axis(table: Table, name: Name) -> Bool {
 
 pub spec fn is_carried_out(before: Calibration, after: Calibration, command: Edit) -> Bool {
   match command {
-    :add_axis(name, axis) => after.axes.get(name) == axis
+    :add_axis(name, axis) => after.axes.get(name) is some(added)
+      and added.quantity == axis.quantity
+      and added.points == axis.points
     :add_table(name, speed_axis, load_axis, values) => after.tables.get(name) is some(table)
       and table.grid.holds(values)
       and table == Table { speed_axis, load_axis, grid: table.grid, version: table.version }
@@ -69,7 +71,7 @@ pub spec fn is_carried_out(before: Calibration, after: Calibration, command: Edi
           after.tables.get(table) is some(now) and is_edited_table(was, now, command)
         }
       }
-    :set_limit(pair, margin) => after.limits.get(pair) == margin
+    :set_limit(pair, margin) => after.limits.get(pair) is some(limit) and limit.margin == margin
     :drop(:axis(name)) => not after.axes.has(name)
     :drop(:table(name)) => not after.tables.has(name)
     :drop(:limit(pair)) => not after.limits.has(pair)
@@ -92,10 +94,12 @@ spec fn is_edited_table(was: Table, now: Table, command: Edit) -> Bool {
   }
 }
 
-// Each table that the command makes or edits gets a version that no table has had.
+// Each part that the command makes or edits gets a version that no part has had.
 pub spec fn gives_new_versions(before: Calibration, after: Calibration, command: Edit) -> Bool {
-  after.last_version >= before.last_version and every name, table in after.tables {
-    if touches_table(before, command, name) { table.version > before.last_version }
+  after.last_version >= before.last_version and every part: Part {
+    if touches(before, command, part) and after.version_of(part) is some(version) {
+      version > before.last_version
+    }
   }
 }
 
@@ -128,7 +132,7 @@ spec fn touches_axis(command: Edit, axis: Name) -> Bool {
   }
 }
 
-pub spec fn touches_table(draft: Calibration, command: Edit, table: Name) -> Bool {
+spec fn touches_table(draft: Calibration, command: Edit, table: Name) -> Bool {
   match command {
     :add_table(name, _, _, _) | :drop(:table(name)) => name == table
     :set(name, _, _) | :scale(name, _, _) | :smooth(name, _) => name == table

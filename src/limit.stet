@@ -2,9 +2,20 @@
 // at least a margin below the upper one. The two may have different axes.
 part proofs/limit
 
+import server/store
 import ./axis { Axis, Position }
 import ./grid { Grid, blend }
 import ./numbers { Margin, OperatingPoint, Point, is_rounding }
+
+pub data Limit {
+  margin: Margin,
+  version: Int = 0,  // Calibration explains versions.
+}
+
+pub Limit is store.Row {
+  version = 2
+  fn upgrade(take margin: Margin) -> Limit { Limit { margin } }
+}
 
 // `amount` is how far the lower table and its margin pass the upper one, rounded up.
 pub data Excess { at: OperatingPoint, amount: Int }

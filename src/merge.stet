@@ -22,7 +22,7 @@ pub fn merge(base: Calibration, mine: Calibration, theirs: Calibration) -> Calib
     not edits_on_changed_axis(base, mine, theirs) and not edits_on_changed_axis(base, theirs, mine)
   }
 
-  // A version that a committed table has had isn't given out by a later session.
+  // A version that a committed part has had isn't given out by a later session.
   claim if succeeds { result.last_version >= theirs.last_version }
 
   if find_clash(base.axes, mine.axes, theirs.axes) is some(name) {
@@ -80,8 +80,8 @@ spec fn limits_dropped_table(
   limiter: Calibration,
   dropper: Calibration,
 ) -> Bool {
-  any pair, margin in limiter.limits {
-    base.limits.get(pair) != margin
+  any pair, limit in limiter.limits {
+    base.limits.get(pair) != limit
       and ((base.tables.has(pair.lower) and not dropper.tables.has(pair.lower))
         or (base.tables.has(pair.upper) and not dropper.tables.has(pair.upper)))
   }

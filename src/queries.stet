@@ -52,7 +52,7 @@ fn rules_of(calibration: Calibration, name: Name) -> List<Text> {
   if table.load_slope is some(slope) { lines.push("slope load {slope.rise} {slope.run}") }
   for pair in calibration.limits.keys().sorted() {
     if pair.has(name) {
-      lines.push("limit {pair.lower} {pair.upper} {calibration.limits[pair]}")
+      lines.push("limit {pair.lower} {pair.upper} {calibration.limits[pair].margin}")
     }
   }
 

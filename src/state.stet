@@ -5,11 +5,11 @@ part proofs/state
 import server/saved_state
 import server/store
 import ./axis { Axis }
-import ./calibration { Calibration, can_be_joined }
+import ./calibration { Calibration, can_be_joined, has_versions_up_to }
 import ./checks
-import ./limit
+import ./limit { Limit }
 import ./merge { merge }
-import ./numbers { Margin, Name, Pair }
+import ./numbers { Name, Pair }
 import ./rejection { Rejection }
 import ./table { Table }
 
@@ -17,7 +17,7 @@ pub type State {
   pub readonly revision: Int = 0,  // The number of commits that have changed anything.
   axes: store.Table<Name, Axis> = store.Table(),
   tables: store.Table<Name, Frozen<Table>> = store.Table(),
-  limits: store.Table<Pair, Margin> = store.Table(),
+  limits: store.Table<Pair, Limit> = store.Table(),
   last_version: Int = 0,
 }
 
@@ -44,10 +44,10 @@ spec fn State.is_sound(self) -> Bool {
     if @tables.row(name) is some(table) { checks.keeps_own_rules(table) }
   })
     and every pair: Pair {
-      if @limits.row(pair) is some(margin) {
+      if @limits.row(pair) is some(rule) {
         @tables.row(pair.lower) is some(lower)
           and @tables.row(pair.upper) is some(upper)
-          and limit.holds_on_grid_lines(lower.grid, upper.grid, margin)
+          and limit.holds_on_grid_lines(lower.grid, upper.grid, rule.margin)
       }
     }
 }

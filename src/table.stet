@@ -23,9 +23,7 @@ pub data Table {
   range: Range = Range { low: Cell.min_value(), high: Cell.max_value() },
   speed_slope: Slope? = none,
   load_slope: Slope? = none,
-  // Each edit gives the table a new version, so that it conflicts with another session's even if it
-  // changed no cell.
-  version: Int = 0,
+  version: Int = 0,  // Calibration explains versions.
 }
 
 pub fn Table.uses_axis(self, name: Name) -> Bool { @speed_axis == name or @load_axis == name }

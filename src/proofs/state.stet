@@ -5,20 +5,20 @@ spec fn are_parts_of(
   whole: Calibration,
   axes: Map<Name, Axis>,
   tables: Map<Name, Frozen<Table>>,
-  limits: Map<Pair, Margin>,
+  limits: Map<Pair, Limit>,
 ) -> Bool {
   axes == whole.axes
     and tables == whole.tables
     and limits == whole.limits
     and can_be_joined(axes, tables, limits)
-    and every _, table in tables { table.version <= whole.last_version }
+    and has_versions_up_to(whole.last_version, axes, tables, limits)
 }
 
 proof fn parts_are_equal(
   whole: Calibration,
   axes: Map<Name, Axis>,
   tables: Map<Name, Frozen<Table>>,
-  limits: Map<Pair, Margin>,
+  limits: Map<Pair, Limit>,
 ) {
   require every name: Name { axes.get(name) == whole.axes.get(name) }
   require every name: Name { tables.get(name) == whole.tables.get(name) }
