@@ -3,6 +3,7 @@
 
 The test runner sets PROGRAM and PORT.
 """
+import contextlib
 import os
 import socket
 import subprocess
@@ -29,15 +30,26 @@ class Client:
         found = self.ask(*words)
         assert found == reply, f"{words[:4]} gave {found}"
 
+    def carry_out(self, *requests):
+        for request in requests:
+            found = self.ask(request)
+            assert found.startswith("OK"), f"{request} gave {found}"
 
-def start():
+
+@contextlib.contextmanager
+def serving(folder, memory=MEMORY):
+    """Runs the server, and kills it afterward."""
     server = subprocess.Popen(
-        [PROGRAM, "--port", str(PORT), "--data", "data"],
+        [PROGRAM, "--port", str(PORT), "--data", folder],
         stdout=subprocess.PIPE,
-        env={**os.environ, "STET_MEMORY": MEMORY},
+        env={**os.environ, "STET_MEMORY": memory},
     )
-    assert server.stdout.readline().startswith(b"listening on")
-    return server
+    try:
+        assert server.stdout.readline().startswith(b"listening on")
+        yield server
+    finally:
+        server.kill()
+        server.wait()
 
 
 def commit_first_table(client):
@@ -48,18 +60,17 @@ def commit_first_table(client):
     client.expect("OK 1", "COMMIT")
 
 
-def add_tables(client, count):
+def add_tables(client, count, value=2_000_000_000):
     """Begins a session, and returns the number of tables that there was memory for."""
     client.expect("OK 1", "BEGIN")
     for i in range(count):
-        if (reply := client.ask(f"TABLE t{i} rpm map 2000000000")) != "OK":
+        if (reply := client.ask(f"TABLE t{i} rpm map {value}")) != "OK":
             assert reply == "ERR full", reply
             return i
     return count
 
 
-server = start()
-try:
+with serving("refusals"):
     small, large, hog, last_hog = clients = [Client() for _ in range(CONNECTIONS)]
     commit_first_table(small)
     for client in clients:
@@ -90,9 +101,7 @@ try:
     small.expect("OK 2", "COMMIT")
     large.expect("OK 3", "COMMIT")
 
-    server.kill()
-    server.wait()
-    server = start()
+with serving("refusals") as server:
     reader = Client()
     reader.expect("OK 2000000000", "LOOKUP spark 0 0")
     reader.expect("OK 5", "LOOKUP t0 0 0")
@@ -101,5 +110,13 @@ try:
 
     server.terminate()
     assert server.wait(30) == 0
-finally:
-    server.kill()
+
+# This has memory for four versions of the calibration, and fewer still while one is being saved.
+with serving("idle", "128M"):
+    editor, *readers = [Client() for _ in range(6)]
+    commit_first_table(editor)
+    assert add_tables(editor, 999, value=1) == 999
+    editor.expect("OK 2", "COMMIT")
+    for reader in readers:
+        reader.expect("OK 1", "LOOKUP spark 0 0")
+        editor.carry_out("BEGIN", "MOVE rpm 10 10", "COMMIT")
