@@ -19,7 +19,12 @@ class Client:
         self.stream = socket.create_connection(("127.0.0.1", PORT), timeout=60).makefile("rw")
 
     def receive(self):
-        return self.stream.readline().strip()
+        """Returns a reply's first line, and skips the rest of a list."""
+        line = self.stream.readline().strip()
+        if line.startswith("LIST "):
+            for _ in range(int(line[5:])):
+                self.stream.readline()
+        return line
 
     def ask(self, *words):
         self.stream.write(" ".join(map(str, words)) + "\n")
@@ -33,7 +38,7 @@ class Client:
     def carry_out(self, *requests):
         for request in requests:
             found = self.ask(request)
-            assert found.startswith("OK"), f"{request} gave {found}"
+            assert found.startswith(("OK", "LIST")), f"{request} gave {found}"
 
 
 @contextlib.contextmanager
@@ -117,6 +122,13 @@ with serving("idle", "128M"):
     commit_first_table(editor)
     assert add_tables(editor, 999, value=1) == 999
     editor.expect("OK 2", "COMMIT")
-    for reader in readers:
-        reader.expect("OK 1", "LOOKUP spark 0 0")
-        editor.carry_out("BEGIN", "MOVE rpm 10 10", "COMMIT")
+
+    # Whatever a client did last, it keeps no old version alive unless it has a session open.
+    for requests in [
+        ["LOOKUP spark 0 0", "SHOW spark", "RULES spark", "AXES", "TABLES"],
+        ["BEGIN", "SET spark * * 2", "POINTS 1 1", "REPLAY", "CHECK", "ABORT"],
+        ["BEGIN", "SET spark * * 3", "POINTS 1 1", "REPLAY", "CHECK", "COMMIT"],
+    ]:
+        for reader in readers:
+            reader.carry_out(*requests)
+            editor.carry_out("BEGIN", "MOVE rpm 10 10", "COMMIT")
