@@ -6,7 +6,6 @@ import tasks
 import server/config
 import server/rules
 import server/saved_state
-import ./calibration { Calibration }
 import ./checks
 import ./edits
 import ./merge { merge }
@@ -21,13 +20,8 @@ import ./state { State, database }
 const max_operating_points = 100_000
 const max_kept_differences = 10_000
 
-pub type Client {
-  session: Session? = none,
-  points: Set<OperatingPoint> = Set(),
-  // The last commit that this client read, which saves putting it together for each lookup.
-  committed: Calibration = Calibration.empty(),
-  revision: Int = 0,
-}
+// Outside a session this holds no tables, or each idle client would keep an old version in memory.
+pub type Client { session: Session? = none, points: Set<OperatingPoint> = Set() }
 
 pub fn Client.new() -> Client { Client {} }
 
@@ -50,14 +44,13 @@ pub fn Client.respond(edit self, request: Request) -> Text {
   match request {
     :query(query) => {
       if @session is some(session) { return queries.run(session.draft, query) }
-      @catch_up()
-      queries.run(@committed, query)
+      queries.run_on_saved(database.state(), query)
     }
     :begin => {
       if @is_in_session() { fail Rejection.in_session }
-      @catch_up()
-      @session = Session(@committed)
-      "OK {@revision}"
+      state = database.state()
+      @session = Session(state.calibration())
+      "OK {state.revision}"
     }
     :change(command) => {
       edit session = @session else fail Rejection.no_session
@@ -66,10 +59,9 @@ pub fn Client.respond(edit self, request: Request) -> Text {
       session.apply(command)
     }
     :check => {
-      @catch_up()
       session = @session else fail Rejection.no_session
-      violations =
-        checks.find_violations(@committed, merge(session.base, session.draft, @committed))
+      latest = database.state().calibration()
+      violations = checks.find_violations(latest, merge(session.base, session.draft, latest))
       queries.listing(violations.map(violation => violation.words()))
     }
     :commit => {
@@ -123,14 +115,6 @@ fn Client.replay(edit self, tables: [Name]) -> Text {
   reply = "OK {report.kept()} {report.total}"
   session.set_report(report)
   reply
-}
-
-fn Client.catch_up(edit self) {
-  state = database.state()
-  if state.revision != @revision {
-    @committed = state.calibration()
-    @revision = state.revision
-  }
 }
 
 // Returns the new revision, once it's on disk.

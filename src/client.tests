@@ -1,4 +1,5 @@
 import ./axis { Axis }
+import ./calibration { Calibration }
 
 fn client_with_an_edit() -> Client {
   var base = Calibration.empty()

@@ -1,6 +1,7 @@
 // The commands that only read a calibration.
 import ./calibration { Calibration }
 import ./numbers { Name, Point }
+import ./state { State }
 import ./table { Table }
 
 pub type Query =
@@ -25,8 +26,21 @@ pub fn run(calibration: Calibration, query: Query) -> Text {
     )
     :show(name) => listing(describe(calibration.table(name)))
     :rules(name) => listing(rules_of(calibration, name))
-    :lookup(name, speed, load) => "OK {calibration.table(name).grid.lookup(speed, load)}"
+    :lookup(name, speed, load) => look_up(calibration.table(name), speed, load)
   }
+}
+
+// A query that needs just one table reads its row, and doesn't put the whole calibration together.
+pub fn run_on_saved(state: State, query: Query) -> Text {
+  match query {
+    :show(name) => listing(describe(state.table(name)))
+    :lookup(name, speed, load) => look_up(state.table(name), speed, load)
+    :axes | :tables | :rules(_) => run(state.calibration(), query)
+  }
+}
+
+fn look_up(table: Table, speed: Point, load: Point) -> Text {
+  "OK {table.grid.lookup(speed, load)}"
 }
 
 // A reply of several lines begins with their number.

@@ -91,6 +91,10 @@ pub fn State.calibration(self) -> Calibration {
   @assemble() else panic("the store's rule keeps the saved parts in agreement")
 }
 
+pub fn State.table(self, name: Name) -> Frozen<Table> {
+  @tables.get(name) else fail Rejection.missing(:table(name))
+}
+
 // Commits the edits that turned `base` into `draft`, and returns the revision that has them. This
 // is the only way to change the State.
 pub fn State.commit(edit self, base: Calibration, draft: Calibration) -> Int {
@@ -108,7 +112,7 @@ pub fn State.commit(edit self, base: Calibration, draft: Calibration) -> Int {
     assembled is some(saved) and saved == merge(base, draft, (old self).calibration())
   }
 
-  // Clients keep what they've read until the revision changes.
+  // The revision counts the commits that change something.
   claim if succeeds {
     is_same = merge(base, draft, (old self).calibration()) == (old self).calibration()
     result == @revision
