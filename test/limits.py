@@ -8,6 +8,7 @@ import socket
 import subprocess
 import sys
 import time
+from concurrent.futures import ThreadPoolExecutor
 
 PROGRAM, PORT = os.environ["PROGRAM"], int(os.environ["PORT"])
 AXES = TABLES = LIMITS = 1000
@@ -89,6 +90,22 @@ def move_and_replay(client, other):
     client.expect("OK 2", "COMMIT")
 
 
+def serve_others_during(request, reply):
+    """Each request takes about as long as 3,000 lookups, so many of those have to get past it."""
+    busy, other = Client(), Client()
+    busy.expect("OK 2", "BEGIN")
+    busy.expect(f"OK {TABLES}", "MOVE map 1500 1500")
+    busy.send("\n".join([request] * 10))
+    with ThreadPoolExecutor() as pool:
+        replies = pool.submit(lambda: [busy.receive() for _ in range(10)])
+        lookups = 0
+        while lookups < 100 and not replies.done():
+            assert other.ask("LOOKUP t0 0 1500") == "OK -1999999750"
+            lookups += 1
+        assert replies.result() == [reply] * 10, replies.result()
+    assert lookups == 100, f"only {lookups} lookups were answered during ten of {request}"
+
+
 def race_for_one_table():
     clients = [Client() for _ in range(50)]
     for client in clients:
@@ -105,6 +122,7 @@ try:
     client = Client()
     fill(client)
     move_and_replay(client, Client())
+    serve_others_during("MOVE map 1500 1500", f"OK {TABLES}")
     race_for_one_table()
     client.expect("BYE too_long", "POINTS", "1 " * 40_000)
 
