@@ -94,7 +94,9 @@ def serve_others_during(request, reply):
     """Each request takes about as long as 3,000 lookups, so many of those have to get past it."""
     busy, other = Client(), Client()
     busy.expect("OK 2", "BEGIN")
-    busy.expect(f"OK {TABLES}", "MOVE map 1500 1500")
+    busy.expect(f"OK {TABLES}", "MOVE map 2000 2001")
+    busy.expect("OK", "RANGE t0 0 0")
+    busy.expect("OK 5000", "POINTS", *(f"{i} 5000" for i in range(5000)))
     busy.send("\n".join([request] * 10))
     with ThreadPoolExecutor() as pool:
         replies = pool.submit(lambda: [busy.receive() for _ in range(10)])
@@ -123,6 +125,9 @@ try:
     fill(client)
     move_and_replay(client, Client())
     serve_others_during("MOVE map 1500 1500", f"OK {TABLES}")
+    serve_others_during("CHECK", ["range t0 0 0 -2000000000"])
+    serve_others_during("COMMIT", "ERR range t0 0 0 -2000000000")
+    serve_others_during("REPLAY", "OK 0 0")
     race_for_one_table()
     client.expect("BYE too_long", "POINTS", "1 " * 40_000)
 
