@@ -2,6 +2,7 @@
 // here until they're committed, so they end with the connection.
 import cores
 import error
+import semaphore
 import tasks
 import server/config
 import server/rules
@@ -9,7 +10,7 @@ import server/saved_state
 import ./checks
 import ./edits
 import ./merge { merge }
-import ./numbers { Name, OperatingPoint }
+import ./numbers { Name, OperatingPoint, Point }
 import ./protocol { Request }
 import ./queries
 import ./rejection { Rejection }
@@ -19,6 +20,9 @@ import ./state { State, database }
 
 const max_operating_points = 100_000
 const max_kept_differences = 10_000
+
+// Moves take turns, or several could each count on the same spare memory.
+pub shared port MoveTurns = semaphore.Semaphore
 
 // Outside a session this holds no tables, or each idle client would keep an old version in memory.
 pub type Client { session: Session? = none, points: Set<OperatingPoint> = Set() }
@@ -52,16 +56,21 @@ pub fn Client.respond(edit self, request: Request) -> Text {
       @session = Session(state.calibration())
       "OK {state.revision}"
     }
+    :change(:move(axis, from, to)) => {
+      (moved, reply) = move_point(@session else fail Rejection.no_session, axis, from, to)
+      @session = moved
+      reply
+    }
     :change(command) => {
       edit session = @session else fail Rejection.no_session
-      bytes = edits.memory_needed(session.draft, command)
-      if command is not :drop(_) and not config.has_memory_for_growth(bytes) { fail Rejection.full }
+      if command is not :drop(_) and not config.has_memory_for_growth() { fail Rejection.full }
       session.apply(command)
     }
     :check => {
       session = @session else fail Rejection.no_session
       latest = database.state().calibration()
-      violations = checks.find_violations(latest, merge(session.base, session.draft, latest))
+      violations =
+        compute(() => checks.find_violations(latest, merge(session.base, session.draft, latest)))
       queries.listing(violations.map(violation => violation.words()))
     }
     :commit => {
@@ -106,12 +115,31 @@ fn Client.drop_report(edit self) {
   if edit @session is some(session) { session.set_report(none) }
 }
 
-// The largest replay takes seconds, so it runs on a helper thread while other clients are served.
+// Work that goes through every table runs on a helper thread, while other clients are served.
+fn compute<R: Copy + Owned>(work: pure fn() -> R fails Rejection) -> R {
+  cores.compute(work) else fail Rejection.busy
+}
+
+// Returns the session after the move, and the reply.
+fn move_point(session: Session, axis: Name, from: Point, to: Point) -> (Session, Text) {
+  semaphore.with_permit(MoveTurns, () => {
+    if not config.has_memory_for_growth(edits.memory_for_move(session.draft, axis)) {
+      fail Rejection.full
+    }
+
+    compute(() => {
+      var moved = copy session
+      reply = moved.apply(:move(axis, from, to))
+      (moved, reply)
+    })
+  }) catch tasks.CancelReason(_) {
+    fail Rejection.busy
+  }
+}
+
 fn Client.replay(edit self, tables: [Name]) -> Text {
   edit session = @session else fail Rejection.no_session
-  report = cores.compute(
-    () => replay(session.base, session.draft, tables, @points, max_kept_differences)
-  ) else fail Rejection.busy
+  report = compute(() => replay(session.base, session.draft, tables, @points, max_kept_differences))
   reply = "OK {report.kept()} {report.total}"
   session.set_report(report)
   reply

@@ -1,6 +1,8 @@
 import ./axis { Axis }
 import ./calibration { Calibration }
 
+with MoveTurns = semaphore.Semaphore.new(1)
+
 fn client_with_an_edit() -> Client {
   var base = Calibration.empty()
   base.add_axis("rpm", Axis(:speed, [1000, 2000]))
@@ -29,6 +31,17 @@ test "a replay that's canceled is refused as busy, and leaves no pages" {
   expect reply == "ERR busy"
   expect client.ask("PAGE 0 9") == "ERR no_replay"
   expect client.ask("REPLAY") == "OK 1 1"
+}
+
+test "a move that's canceled is refused as busy, and leaves the draft as it was" {
+  var client = client_with_an_edit()
+  reply = tasks.limit_waits(1s, () => {
+    _ = tasks.sleep(2s)
+    client.ask("MOVE rpm 2000 2500")
+  })
+
+  expect reply == "ERR busy"
+  expect client.ask("MOVE rpm 2000 3000") == "OK 1"
 }
 
 test "a replay's pages outlast a refused edit, a refused replay and a repeated point" {

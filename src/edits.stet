@@ -71,8 +71,7 @@ pub fn apply(edit draft: Calibration, command: Edit) -> Text {
 
 // Returns roughly how many bytes a move takes, since it copies every table on its axis. No other
 // edit makes more than one table, which is too little to count.
-pub fn memory_needed(draft: Calibration, command: Edit) -> Int {
-  :move(axis, _, _) = command else return 0
+pub fn memory_for_move(draft: Calibration, axis: Name) -> Int {
   draft.tables.values().sum(table => if table.uses_axis(axis) { table.memory_size() } else { 0 })
 }
 

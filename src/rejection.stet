@@ -29,7 +29,7 @@ pub type Rejection =
   | no_session          // The command needs a session, and none is open.
   | in_session          // A session is already open.
   | no_replay           // There has been no replay since the draft or the points last changed.
-  | busy                // The server is stopping, or has too many replays waiting.
+  | busy                // The server is stopping, or has too much work waiting.
   | full                // A quota, or the server's memory, is used up.
   | unsaved             // The change couldn't be saved.
   | uncertain           // Saving failed partway, and the change may or may not have been saved.

@@ -11,6 +11,7 @@ pub const options: listener.Options = listener.Options {
   idle_timeout: 1h,  // A calibrator may think for a long time with a session open.
   request_read_timeout: 30s,
   shutdown_timeout: 4s,
+  queues_new_callers: false,  // or a new client's lookup could wait for another's replay to end
   files_per_connection: 0,
   // This covers a session on the largest calibration, with all its operating points. Edited tables
   // come on top, so each edit asks whether there's memory for it.

@@ -91,7 +91,7 @@ def move_and_replay(client, other):
 
 
 def serve_others_during(request, reply):
-    """Each request takes about as long as 3,000 lookups, so many of those have to get past it."""
+    """Each request takes as long as thousands of lookups, so many of those have to get past it."""
     busy, other = Client(), Client()
     busy.expect("OK 2", "BEGIN")
     busy.expect(f"OK {TABLES}", "MOVE map 2000 2001")

@@ -26,9 +26,12 @@ class Client:
                 self.stream.readline()
         return line
 
-    def ask(self, *words):
+    def send(self, *words):
         self.stream.write(" ".join(map(str, words)) + "\n")
         self.stream.flush()
+
+    def ask(self, *words):
+        self.send(*words)
         return self.receive()
 
     def expect(self, reply, *words):
@@ -39,6 +42,13 @@ class Client:
         for request in requests:
             found = self.ask(request)
             assert found.startswith(("OK", "LIST")), f"{request} gave {found}"
+
+
+def ask_all(clients, request):
+    """Sends a request from every client before any reply is read."""
+    for client in clients:
+        client.send(request)
+    return [client.receive() for client in clients]
 
 
 @contextlib.contextmanager
@@ -132,3 +142,9 @@ with serving("idle", "128M"):
         for reader in readers:
             reader.carry_out(*requests)
             editor.carry_out("BEGIN", "MOVE rpm 10 10", "COMMIT")
+
+    # Moves that arrive together can't all count on the same spare memory.
+    for reader in readers:
+        reader.carry_out("BEGIN")
+    assert set(ask_all(readers, "MOVE rpm 10 11")) == {"OK 1000", "ERR full"}
+    assert set(ask_all(readers, "ABORT")) == {"OK"}
