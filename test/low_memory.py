@@ -85,6 +85,11 @@ def add_tables(client, count, value=2_000_000_000):
     return count
 
 
+def add_all_points(client):
+    for load in range(20):
+        client.expect(f"OK {5000 * (load + 1)}", "POINTS", *(f"{speed} {load}" for speed in range(5000)))
+
+
 with serving("refusals"):
     small, large, hog, last_hog = clients = [Client() for _ in range(CONNECTIONS)]
     commit_first_table(small)
@@ -148,3 +153,11 @@ with serving("idle", "128M"):
         reader.carry_out("BEGIN")
     assert set(ask_all(readers, "MOVE rpm 10 11")) == {"OK 1000", "ERR full"}
     assert set(ask_all(readers, "ABORT")) == {"OK"}
+
+with serving("points"):
+    clients = [Client() for _ in range(CONNECTIONS)]
+    commit_first_table(clients[0])
+    for client in clients:
+        add_all_points(client)
+    assert min([add_tables(client, 999) for client in clients]) < 999
+    assert set(ask_all(clients, "ABORT")) == {"OK"}
