@@ -154,10 +154,31 @@ with serving("idle", "128M"):
     assert set(ask_all(readers, "MOVE rpm 10 11")) == {"OK 1000", "ERR full"}
     assert set(ask_all(readers, "ABORT")) == {"OK"}
 
-with serving("points"):
-    clients = [Client() for _ in range(CONNECTIONS)]
-    commit_first_table(clients[0])
+# Each client holds as much as it can of every kind: axes, limits, points, a report and tables.
+with serving("laden"):
+    first, *_ = clients = [Client() for _ in range(CONNECTIONS)]
+    commit_first_table(first)
+    add_tables(first, 32)
+    first.carry_out(*(f"AXIS {i:064} load {' '.join(map(str, range(64)))}" for i in range(998)))
+    first.carry_out(*(f"LIMIT t{a} t{b} 0" for a in range(32) for b in range(32) if a != b))
+    first.expect("OK 2", "COMMIT")
     for client in clients:
         add_all_points(client)
-    assert min([add_tables(client, 999) for client in clients]) < 999
-    assert set(ask_all(clients, "ABORT")) == {"OK"}
+        client.carry_out("BEGIN", "SET spark * * 7")
+        client.expect("OK 10000 100000", "REPLAY")
+    replies = {client.ask(f"TABLE {i:064} rpm map 1") for client in clients for i in range(960)}
+    assert replies == {"OK", "ERR full"}, replies
+
+    # Whatever they all ask for now is answered or refused, and their drafts are kept.
+    for request, answers in [
+        ("AXES", {"LIST 1000"}),
+        ("SHOW spark", {"LIST 65"}),
+        ("RULES t0", {"LIST 63"}),
+        ("CHECK", {"LIST 0", "ERR full"}),
+        ("REPLAY", {"OK 10000 100000", "ERR full"}),
+        ("PAGE 0 1000", {"LIST 1000"}),
+        (f"MOVE {0:064} 63 64", {"OK 0", "ERR full"}),
+    ]:
+        replies = ask_all(clients, request)
+        assert set(replies) <= answers, f"{request} gave {replies}"
+        assert set(ask_all(clients, "LOOKUP spark 0 0")) == {"OK 7"}
