@@ -28,6 +28,7 @@ SPEC.md is a short brief. These are the choices that its owner is most likely to
 - A replay leaves out tables that the session made or dropped, and counts a repeated operating point once. Differences are ranked by their size in counts, and ties by table, speed and load.
 - A replay's pages are dropped when the draft or the points change. The points outlast a session, but not the connection.
 - The quotas are 1,000 each of axes, tables and limits, 100,000 operating points for a connection, and 64 KiB for a line.
-- While memory is short, `POINTS` and every edit but `DROP` get `ERR full`. A `MOVE` needs room for a copy of each table on its axis. A commit that there's no room to save is refused, and can be tried again.
+- While memory is short, `POINTS` and every edit but `DROP` get `ERR full`. A `MOVE` needs room for a copy of each table on its axis. A `CHECK`, `REPLAY` or `COMMIT` that there's no room for is refused, and can be tried again.
+- With every quota full, the server needs 256 MB. With less, a large reply while memory is short can reset its connection. An open session keeps the version that it began from in memory.
 - A line that isn't a command closes the connection, unless a session is open.
-- The server sends `BYE` and a reason before it closes a connection for an hour's silence, a line that's too long, a lack of room or a shutdown. An open session is then lost.
+- The server sends `BYE` and a reason before it closes a connection for an hour's silence, a line that's too long or takes over 30 s to arrive, a lack of room or a shutdown. An open session is then lost.

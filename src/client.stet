@@ -7,6 +7,7 @@ import tasks
 import server/config
 import server/rules
 import server/saved_state
+import ./calibration { Calibration }
 import ./checks
 import ./edits
 import ./merge { merge }
@@ -25,7 +26,8 @@ const max_kept_differences = 10_000
 pub shared port MoveTurns = semaphore.Semaphore
 
 // Outside a session this holds no tables, or each idle client would keep an old version in memory.
-pub type Client { session: Session? = none, points: Set<OperatingPoint> = Set() }
+// What's large is Frozen, here and in a Session, since `has_memory_for_growth` counts only that.
+pub type Client { session: Session? = none, points: Frozen<Set<OperatingPoint>> = Frozen.of(Set()) }
 
 pub fn Client.new() -> Client { Client {} }
 
@@ -68,10 +70,8 @@ pub fn Client.respond(edit self, request: Request) -> Text {
     }
     :check => {
       session = @session else fail Rejection.no_session
-      latest = database.state().calibration()
-      violations =
-        compute(() => checks.find_violations(latest, merge(session.base, session.draft, latest)))
-      queries.listing(violations.map(violation => violation.words()))
+      state = database.state()
+      compute(() => check(session, state.calibration()))
     }
     :commit => {
       revision = commit(@session else fail Rejection.no_session)
@@ -88,7 +88,7 @@ pub fn Client.respond(edit self, request: Request) -> Text {
       "OK {@points.size}"
     }
     :clear_points => {
-      @points = Set()
+      @points = Frozen.of(Set())
       @drop_report()
       "OK"
     }
@@ -107,7 +107,7 @@ fn Client.add_points(edit self, points: [OperatingPoint]) {
     fail Rejection.full
   }
 
-  @points.add_all(fresh)
+  @points.edit_value(all => all.add_all(fresh))
   if not fresh.is_empty() { @drop_report() }
 }
 
@@ -116,8 +116,11 @@ fn Client.drop_report(edit self) {
 }
 
 // Work that goes through every table runs on a helper thread, while other clients are served.
+// It can run out of memory, and that mustn't end the session.
 fn compute<R: Copy + Owned>(work: pure fn() -> R fails Rejection) -> R {
-  cores.compute(work) else fail Rejection.busy
+  tasks.isolated(() => cores.compute(work) else fail Rejection.busy) catch tasks.StopReport(stop) {
+    fail if stop.reason is :memory { Rejection.full } else { Rejection.busy }
+  }
 }
 
 // Returns the session after the move, and the reply.
@@ -141,14 +144,19 @@ fn Client.replay(edit self, tables: [Name]) -> Text {
   edit session = @session else fail Rejection.no_session
   report = compute(() => replay(session.base, session.draft, tables, @points, max_kept_differences))
   reply = "OK {report.kept()} {report.total}"
-  session.set_report(report)
+  session.set_report(Frozen.of(report))
   reply
+}
+
+fn check(session: Session, latest: Calibration) -> Text {
+  violations = checks.find_violations(latest, merge(session.base, session.draft, latest))
+  queries.listing(violations.map(violation => violation.words()))
 }
 
 // Returns the new revision, once it's on disk.
 fn commit(session: Session) -> Int {
   claim before State.commit(_, base, draft) {
-    identical(base, session.base) and identical(draft, session.draft)
+    identical(base, session.base.value) and identical(draft, session.draft)
   }
 
   claim if succeeds { saved_state.Database.change returned _ }

@@ -8,9 +8,9 @@ import ./replay { Report }
 // `base` is the committed version that the session began from, and `draft` has its edits. `report`
 // is dropped when the draft or the points change, so a page is never out of date.
 pub type Session {
-  pub readonly base: Calibration,
+  pub readonly base: Frozen<Calibration>,
   pub readonly draft: Calibration,
-  pub readonly report: Report? = none,
+  pub readonly report: Frozen<Report>? = none,
 }
   claim @base.last_version <= @draft.last_version
   // No later command can make an edited part look unedited.
@@ -39,9 +39,9 @@ pub proof fn edited_part_differs(session: Session, part: Part) {
 }
 
 pub fn Session.new(committed: Calibration) -> Session {
-  claim identical(result.base, committed) and identical(result.draft, committed)
+  claim identical(result.base.value, committed) and identical(result.draft, committed)
 
-  Session { base: committed, draft: committed }
+  Session { base: Frozen.of(committed), draft: committed }
 }
 
 // Returns the reply.
@@ -58,4 +58,4 @@ pub fn Session.apply(edit self, command: Edit) -> Text {
   reply
 }
 
-pub fn Session.set_report(edit self, take report: Report?) { @report = report }
+pub fn Session.set_report(edit self, take report: Frozen<Report>?) { @report = report }

@@ -154,12 +154,13 @@ with serving("idle", "128M"):
     assert set(ask_all(readers, "MOVE rpm 10 11")) == {"OK 1000", "ERR full"}
     assert set(ask_all(readers, "ABORT")) == {"OK"}
 
-# Each client holds as much as it can of every kind: axes, limits, points, a report and tables.
-with serving("laden"):
-    first, *_ = clients = [Client() for _ in range(CONNECTIONS)]
+
+def fill_every_connection(connections, axes):
+    """Each client holds axes, and as much as it can of limits, points, a report and tables."""
+    first, *_ = clients = [Client() for _ in range(connections)]
     commit_first_table(first)
     add_tables(first, 32)
-    first.carry_out(*(f"AXIS {i:064} load {' '.join(map(str, range(64)))}" for i in range(998)))
+    first.carry_out(*(f"AXIS {i:064} load {' '.join(map(str, range(64)))}" for i in range(axes - 2)))
     first.carry_out(*(f"LIMIT t{a} t{b} 0" for a in range(32) for b in range(32) if a != b))
     first.expect("OK 2", "COMMIT")
     for client in clients:
@@ -171,14 +172,23 @@ with serving("laden"):
 
     # Whatever they all ask for now is answered or refused, and their drafts are kept.
     for request, answers in [
-        ("AXES", {"LIST 1000"}),
+        ("AXES", {f"LIST {axes}"}),
         ("SHOW spark", {"LIST 65"}),
         ("RULES t0", {"LIST 63"}),
         ("CHECK", {"LIST 0", "ERR full"}),
         ("REPLAY", {"OK 10000 100000", "ERR full"}),
-        ("PAGE 0 1000", {"LIST 1000"}),
         (f"MOVE {0:064} 63 64", {"OK 0", "ERR full"}),
     ]:
         replies = ask_all(clients, request)
         assert set(replies) <= answers, f"{request} gave {replies}"
         assert set(ask_all(clients, "LOOKUP spark 0 0")) == {"OK 7"}
+        for client, reply in zip(clients, replies):
+            if request == "REPLAY" and reply != "ERR full":
+                client.expect("LIST 1000", "PAGE 0 1000")
+
+
+with serving("few_axes"):
+    fill_every_connection(CONNECTIONS, axes=10)
+
+with serving("all_axes", "256M"):  # NOTES.md asks for this much if every quota may be full.
+    fill_every_connection(16, axes=1000)
