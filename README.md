@@ -99,7 +99,7 @@ A commit can be refused with one of these. src/rejection.stet explains every oth
 Proved, for every input:
 - **Tables.** An axis always increases strictly. Every table matches its axes in size, and is on their current points.
 - **Lookups.** A lookup at a grid point returns exactly the stored integer. Any lookup is the nearest integer to the interpolation, and can't overflow.
-- **Edits.** src/effects.stet says when each edit is accepted and what it changes. It changes nothing else, so an edit to a table's cells, or a move, keeps every range, slope and limit. A refused edit leaves the draft as it was.
+- **Edits.** src/effects.stet says when each edit is accepted and what it changes. It changes nothing else, so an edit to a table's cells, or a move, keeps every range, slope and limit. A refused edit leaves the draft as it was, and so does any request but an edit, `COMMIT` or `ABORT`.
 - **Values.** `TABLE` and `SET` store the given values, in order. A scaled cell is the nearest integer to the exact product, and `SCALE` overflows only if one of those doesn't fit. A smoothed cell is the nearest integer to its weighted mean, and is never above the table's highest cell or below its lowest. Cells outside the region are left alone.
 - **Moves.** After a move, each cell of each table on that axis is what the old table gave at the cell's operating point. Cells that didn't move keep their values, and other tables and axes are untouched.
 - **Conflicts.** An axis, table or limit that a session has edited, or dropped and made again, counts as changed whatever commands follow. A merge that succeeds loses neither side's changes, and never joins one side's axis change with the other's edit to a table on that axis. It's refused only for that, for a part that both sides changed, for a limit on a table that the other side dropped, or for a quota.

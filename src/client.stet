@@ -40,6 +40,11 @@ pub fn Client.respond(edit self, request: Request) -> Text {
     identical(@session, old @session) and identical(@points, old @points)
   }
 
+  // Only an edit changes a draft, and only COMMIT and ABORT end a session.
+  claim if request is not (:change(_) | :commit | :abort) and old @session is some(was) {
+    @session is some(now) and identical(now.base, was.base) and identical(now.draft, was.draft)
+  }
+
   // Only COMMIT saves anything. It commits the open session, and isn't confirmed unless that works.
   claim before commit(session) {
     request is :commit and identical(old @session, some(session))
