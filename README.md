@@ -105,7 +105,7 @@ Proved, for every input:
 - **Conflicts.** An axis, table or limit that a session has edited, or dropped and made again, counts as changed whatever commands follow. A merge that succeeds loses neither side's changes, and never joins one side's axis change with the other's edit to a table on that axis. It's refused only for that, for a part that both sides changed, for a limit on a table that the other side dropped, or for a quota.
 - **Commits.** Only `COMMIT` saves anything, and it isn't confirmed unless the store says that it's saved. The saved rows read back as exactly what was merged and checked. The check refuses only a calibration that breaks a range, a slope or a limit.
 - **Saved data.** Starting from an empty folder, every saved calibration keeps its ranges, slopes and limits. So no lookup in one, at any speed and load, leaves a range or passes a limit.
-- **Panics.** No index or sum in the server's own code can fail. Three `panic` calls say what's assumed instead: that the saved parts agree, that there are fewer than 2^63 edits, and that a limit's excess fits in 64 bits.
+- **Panics.** No index or sum in the server's own code can fail, except that counting edits, commits or a replay's differences could pass 2^63. Three `panic` calls say what's assumed: that the saved parts agree, that there are fewer than 2^63 edits, and that a limit's excess fits in 64 bits.
 
 Where the proofs stop:
 - They start from a parsed request. They don't cover a reply's words, or which reason a refusal gives.
@@ -115,4 +115,4 @@ Where the proofs stop:
 
 Checked on every commit: the rows about to be saved agree with each other.
 
-The rest is only tested. That includes parsing and replies, that a connection hands each edit to its session and reads from the right version, `CHECK`, the ranking of a replay, and that a commit is saved whole and survives a crash. The tests compare the server with a plain model, race sessions, simulate disk faults and cancel a replay. They also run the built server with every quota full, and until it's out of memory and connections.
+The rest is only tested. That includes parsing and replies, that a connection hands each edit to its session, keeps the result of a move and reads from the right version, `CHECK`, the ranking of a replay, and that a commit is saved whole and survives a crash. The tests compare the server with a plain model, race sessions, simulate disk faults and cancel a replay and a move. They also run the built server with every quota full, where a long request mustn't hold up other clients, and until it's out of memory and connections.
