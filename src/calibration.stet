@@ -182,6 +182,17 @@ pub fn Calibration.move_point(edit self, axis_name: Name, from: Point, to: Point
   for name, table in @tables {
     invariant every _, done in tables { is_on_axes(done, axes) }
 
+    // The claim about resampling needs a long search without these.
+    invariant every other, _ in @tables { _rest.has(other) or tables.has(other) }
+    invariant every done_name, done in tables {
+      @tables.get(done_name) is some(before)
+        and if before.uses_axis(axis_name) {
+          identical(done.value, before.on_moved_axis(axis_name, moved, version))
+        } else {
+          identical(done, before)
+        }
+    }
+
     tables[name] = if table.uses_axis(axis_name) {
       Frozen.of(table.on_moved_axis(axis_name, moved, version))
     } else {
