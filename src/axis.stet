@@ -36,22 +36,38 @@ pub fn Axis.new(quantity: Quantity, points: [Point]) -> Axis {
 
 pub fn Axis.with_version(self, version: Int) -> Axis { Axis { ..self, version } }
 
-// `from` is a point of the axis, and no other point is on the way to `to`, or at it.
-pub spec fn Axis.can_move(self, from: Point, to: Point) -> Bool {
-  @points.has(from) and every point in @points {
-    point == from or point < min(from, to) or point > max(from, to)
+// A change to an axis's points.
+pub type Reshape = | move(from: Point, to: Point)
+
+pub spec fn Axis.can_reshape(self, change: Reshape) -> Bool {
+  match change {
+    // No other point is on the way to `to`, or at it.
+    :move(from, to) => @points.has(from) and every point in @points {
+      point == from or point < min(from, to) or point > max(from, to)
+    }
   }
 }
 
-pub spec fn is_moved(before: Axis, after: Axis, from: Point, to: Point) -> Bool {
-  after.quantity == before.quantity
-    and after.points == before.points.map(point => if point == from { to } else { point })
+pub spec fn is_reshaped(before: Axis, after: Axis, change: Reshape) -> Bool {
+  after.quantity == before.quantity and match change {
+    :move(from, to) =>
+      after.points == before.points.map(point => if point == from { to } else { point })
+  }
 }
 
-// Returns the axis with one of its points moved. A point can't reach or pass its neighbors.
-pub fn Axis.with_point_moved(self, from: Point, to: Point) -> Axis {
-  claim succeeds == @can_move(from, to)
-  claim if succeeds { is_moved(self, result, from, to) }
+pub fn Axis.reshaped(self, change: Reshape) -> Axis {
+  claim succeeds == @can_reshape(change)
+  claim if succeeds { is_reshaped(self, result, change) }
+
+  match change {
+    :move(from, to) => @with_point_moved(from, to)
+  }
+}
+
+// A point can't reach or pass its neighbors.
+fn Axis.with_point_moved(self, from: Point, to: Point) -> Axis {
+  claim succeeds == @can_reshape(:move(from, to))
+  claim if succeeds { is_reshaped(self, result, :move(from, to)) }
 
   if not @points.has(from) { fail Rejection.no_point }
   Axis(@quantity, @points.map(point => if point == from { to } else { point }))

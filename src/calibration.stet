@@ -1,9 +1,9 @@
 // One whole version of the controller's data. Versions share the tables that they have in common,
 // so one is cheap to copy.
-import ./axis { Axis, is_moved }
+import ./axis { Axis, Reshape, is_reshaped }
 import ./grid { Grid, is_resampling }
 import ./limit { Limit }
-import ./numbers { Cell, Margin, Name, Pair, Point }
+import ./numbers { Cell, Margin, Name, Pair }
 import ./rejection { Part, Rejection }
 import ./table { Table }
 
@@ -144,14 +144,14 @@ pub fn Calibration.update_table(edit self, name: Name, take edited: Table) {
   @tables[name] = Frozen.of(edited)
 }
 
-// Moves a point of an axis, and returns the number of tables that were resampled.
-pub fn Calibration.move_point(edit self, axis_name: Name, from: Point, to: Point) -> Size {
-  claim succeeds == ((old @axes).get(axis_name) is some(before) and before.can_move(from, to))
+// Changes the points of an axis, and returns the number of tables that were resampled.
+pub fn Calibration.reshape_axis(edit self, axis_name: Name, change: Reshape) -> Size {
+  claim succeeds == ((old @axes).get(axis_name) is some(before) and before.can_reshape(change))
   claim if fails { identical(self, old self) }
   claim if succeeds {
     (old @axes).get(axis_name) is some(before)
       and @axes.get(axis_name) is some(after)
-      and is_moved(before, after, from, to)
+      and is_reshaped(before, after, change)
   }
 
   // Every table that uses the axis is resampled and keeps its rules, and no other is touched.
@@ -176,9 +176,9 @@ pub fn Calibration.move_point(edit self, axis_name: Name, from: Point, to: Point
   claim every name, _ in @tables { (old @tables).has(name) }
 
   version = @last_version.checked_add(1) else panic("there are fewer than 2^63 edits")
-  moved = @axis(axis_name).with_point_moved(from, to).with_version(version)
+  reshaped = @axis(axis_name).reshaped(change).with_version(version)
   var axes = copy @axes, tables = Map<Name, Frozen<Table>>()
-  axes[axis_name] = moved
+  axes[axis_name] = reshaped
   for name, table in @tables {
     invariant every _, done in tables { is_on_axes(done, axes) }
 
@@ -187,14 +187,14 @@ pub fn Calibration.move_point(edit self, axis_name: Name, from: Point, to: Point
     invariant every done_name, done in tables {
       @tables.get(done_name) is some(before)
         and if before.uses_axis(axis_name) {
-          identical(done.value, before.on_moved_axis(axis_name, moved, version))
+          identical(done.value, before.on_reshaped_axis(axis_name, reshaped, version))
         } else {
           identical(done, before)
         }
     }
 
     tables[name] = if table.uses_axis(axis_name) {
-      Frozen.of(table.on_moved_axis(axis_name, moved, version))
+      Frozen.of(table.on_reshaped_axis(axis_name, reshaped, version))
     } else {
       table
     }

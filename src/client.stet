@@ -9,9 +9,9 @@ import server/rules
 import server/saved_state
 import ./calibration { Calibration }
 import ./checks
-import ./edits
+import ./edits { Edit }
 import ./merge { merge }
-import ./numbers { Name, OperatingPoint, Point }
+import ./numbers { Name, OperatingPoint }
 import ./protocol { Request }
 import ./queries
 import ./rejection { Rejection }
@@ -22,8 +22,8 @@ import ./state { State, database }
 const max_operating_points = 100_000
 const max_kept_differences = 10_000
 
-// Moves take turns, or several could each count on the same spare memory.
-pub shared port MoveTurns = semaphore.Semaphore
+// Edits that resample take turns, or several could each count on the same spare memory.
+pub shared port ResampleTurns = semaphore.Semaphore
 
 // Outside a session this holds no tables, or each idle client would keep an old version in memory.
 // What's large is Frozen, here and in a Session, since `has_memory_for_growth` counts only that.
@@ -63,9 +63,9 @@ pub fn Client.respond(edit self, request: Request) -> Text {
       @session = Session(state.calibration())
       "OK {state.revision}"
     }
-    :change(:move(axis, from, to)) => {
-      (moved, reply) = move_point(@session else fail Rejection.no_session, axis, from, to)
-      @session = moved
+    :change(command) if command is :reshape(_, _) => {
+      (edited, reply) = resample(@session else fail Rejection.no_session, command)
+      @session = edited
       reply
     }
     :change(command) => {
@@ -128,17 +128,17 @@ fn compute<R: Copy + Owned>(work: pure fn() -> R fails Rejection) -> R {
   }
 }
 
-// Returns the session after the move, and the reply.
-fn move_point(session: Session, axis: Name, from: Point, to: Point) -> (Session, Text) {
-  semaphore.with_permit(MoveTurns, () => {
-    if not config.has_memory_for_growth(edits.memory_for_move(session.draft, axis)) {
+// Returns the session after the edit, and the reply.
+fn resample(session: Session, command: Edit) -> (Session, Text) {
+  semaphore.with_permit(ResampleTurns, () => {
+    if not config.has_memory_for_growth(edits.memory_to_resample(session.draft, command)) {
       fail Rejection.full
     }
 
     compute(() => {
-      var moved = copy session
-      reply = moved.apply(:move(axis, from, to))
-      (moved, reply)
+      var edited = copy session
+      reply = edited.apply(command)
+      (edited, reply)
     })
   }) catch tasks.CancelReason(_) {
     fail Rejection.busy

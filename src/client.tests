@@ -1,7 +1,7 @@
 import ./axis { Axis }
 import ./calibration { Calibration }
 
-with MoveTurns = semaphore.Semaphore.new(1)
+with ResampleTurns = semaphore.Semaphore.new(1)
 
 fn client_with_an_edit() -> Client {
   var base = Calibration.empty()

@@ -1,9 +1,9 @@
 // The commands that change a calibration.
-import ./axis { Axis, Quantity }
+import ./axis { Axis, Quantity, Reshape }
 import ./calibration { Calibration }
 import ./effects
 import ./grid { Grid }
-import ./numbers { Cell, Margin, Name, Pair, Point }
+import ./numbers { Cell, Margin, Name, Pair }
 import ./regions { Factor, Region }
 import ./rejection { Part, Rejection }
 import ./table { Range, Slope, Table }
@@ -14,7 +14,7 @@ pub type Edit =
   | set(table: Name, region: Region, values: List<Cell>)
   | scale(table: Name, region: Region, factor: Factor)
   | smooth(table: Name, region: Region)
-  | move(axis: Name, from: Point, to: Point)
+  | reshape(axis: Name, change: Reshape)
   | set_range(table: Name, range: Range)
   | set_slope(table: Name, along: Quantity, slope: Slope?)
   | set_limit(pair: Pair, margin: Margin)
@@ -44,7 +44,7 @@ pub fn apply(edit draft: Calibration, command: Edit) -> Text {
       edit_region(edit draft, name, region, grid => regions.scale(grid, region, factor))
     :smooth(name, region) =>
       edit_region(edit draft, name, region, grid => regions.smooth(grid, region))
-    :move(name, from, to) => "OK {draft.move_point(name, from, to)}"
+    :reshape(name, change) => "OK {draft.reshape_axis(name, change)}"
     :set_range(name, range) => {
       draft.update_table(name, Table { ..draft.table(name).value, range })
       "OK"
@@ -69,9 +69,10 @@ pub fn apply(edit draft: Calibration, command: Edit) -> Text {
   }
 }
 
-// Returns roughly how many bytes a move takes, since it copies every table on its axis. No other
-// edit makes more than one table, which is too little to count.
-pub fn memory_for_move(draft: Calibration, axis: Name) -> Int {
+// Returns roughly how many bytes the tables that a command resamples will take. No other edit makes
+// more than one table, which is too little to count.
+pub fn memory_to_resample(draft: Calibration, command: Edit) -> Int {
+  :reshape(axis, _) = command else return 0
   draft.tables.values().sum(table => if table.uses_axis(axis) { table.memory_size() } else { 0 })
 }
 

@@ -1,6 +1,6 @@
 // What each edit has to do, as README.md describes it. None of this runs: `edits.apply` is proved
 // to meet it.
-import ./axis { is_moved }
+import ./axis { is_reshaped }
 import ./calibration { Calibration }
 import ./edits { Edit }
 import ./grid { is_resampling }
@@ -28,7 +28,7 @@ pub spec fn is_allowed(draft: Calibration, command: Edit) -> Bool {
       and region.area(table.grid) > 0
       and products_fit(table.grid, region, factor)
     :smooth(name, region) => draft.tables.get(name) is some(table) and region.area(table.grid) > 0
-    :move(name, from, to) => draft.axes.get(name) is some(axis) and axis.can_move(from, to)
+    :reshape(name, change) => draft.axes.get(name) is some(axis) and axis.can_reshape(change)
     :set_range(name, _) | :set_slope(name, _, _) => draft.tables.has(name)
     :set_limit(pair, _) => draft.tables.has(pair.lower)
       and draft.tables.has(pair.upper)
@@ -63,9 +63,9 @@ pub spec fn is_carried_out(before: Calibration, after: Calibration, command: Edi
       | :set_slope(name, _, _) => before.tables.get(name) is some(was)
         and after.tables.get(name) is some(now)
         and is_edited_table(was, now, command)
-    :move(name, from, to) => before.axes.get(name) is some(axis)
-      and after.axes.get(name) is some(moved)
-      and is_moved(axis, moved, from, to)
+    :reshape(name, change) => before.axes.get(name) is some(axis)
+      and after.axes.get(name) is some(reshaped)
+      and is_reshaped(axis, reshaped, change)
       and every table, was in before.tables {
         if is_on_axis(was, name) {
           after.tables.get(table) is some(now) and is_edited_table(was, now, command)
@@ -86,7 +86,7 @@ spec fn is_edited_table(was: Table, now: Table, command: Edit) -> Bool {
     :set(_, region, values) => keeps_rules and is_set(was.grid, now.grid, region, values)
     :scale(_, region, factor) => keeps_rules and is_scaled(was.grid, now.grid, region, factor)
     :smooth(_, region) => keeps_rules and is_smoothed(was.grid, now.grid, region)
-    :move(_, _, _) => keeps_rules and is_resampling(was.grid, now.grid)
+    :reshape(_, _) => keeps_rules and is_resampling(was.grid, now.grid)
     :set_range(_, range) => now == Table { ..kept, range }
     :set_slope(_, :speed, slope) => now == Table { ..kept, speed_slope: slope }
     :set_slope(_, :load, slope) => now == Table { ..kept, load_slope: slope }
@@ -127,7 +127,7 @@ pub spec fn touches(draft: Calibration, command: Edit, part: Part) -> Bool {
 
 spec fn touches_axis(command: Edit, axis: Name) -> Bool {
   match command {
-    :add_axis(name, _) | :move(name, _, _) | :drop(:axis(name)) => name == axis
+    :add_axis(name, _) | :reshape(name, _) | :drop(:axis(name)) => name == axis
     else => false
   }
 }
@@ -137,7 +137,7 @@ spec fn touches_table(draft: Calibration, command: Edit, table: Name) -> Bool {
     :add_table(name, _, _, _) | :drop(:table(name)) => name == table
     :set(name, _, _) | :scale(name, _, _) | :smooth(name, _) => name == table
     :set_range(name, _) | :set_slope(name, _, _) => name == table
-    :move(axis, _, _) => draft.tables.get(table) is some(found) and is_on_axis(found, axis)
+    :reshape(axis, _) => draft.tables.get(table) is some(found) and is_on_axis(found, axis)
     else => false
   }
 }

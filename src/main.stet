@@ -42,7 +42,8 @@ fn main() {
   system.private_file_modes()  // so that this machine's other users can't read what it saves
   options = cli.read<Options>("calibration-server")
   folder: Path = options.data?.path() else "data"
-  with saved_state.Store = database.open_in(folder), client.MoveTurns = semaphore.Semaphore.new(1) {
+  with saved_state.Store = database.open_in(folder),
+      client.ResampleTurns = semaphore.Semaphore.new(1) {
     database.upkeep().run(() => serve(options.port))
   }
 }

@@ -57,7 +57,8 @@ pub fn parse(line: [u8]) -> Request {
       :change(:scale(parse_name(table), parse_region(speeds, loads), parse_factor(factor)))
     ["SMOOTH", table, speeds, loads] =>
       :change(:smooth(parse_name(table), parse_region(speeds, loads)))
-    ["MOVE", axis, from, to] => :change(:move(parse_name(axis), parse_point(from), parse_point(to)))
+    ["MOVE", axis, from, to] =>
+      :change(:reshape(parse_name(axis), :move(parse_point(from), parse_point(to))))
     ["RANGE", table, low, high] => :change(:set_range(parse_name(table), parse_range(low, high)))
     ["SLOPE", table, along, "none"] =>
       :change(:set_slope(parse_name(table), parse_quantity(along), none))

@@ -34,13 +34,13 @@ pub fn Table.memory_size(self) -> u16 {
 }
 
 // Returns the table resampled onto new points for the named axis.
-pub fn Table.on_moved_axis(self, name: Name, moved: Axis, version: Int) -> Table {
+pub fn Table.on_reshaped_axis(self, name: Name, reshaped: Axis, version: Int) -> Table {
   claim result == Table { ..self, grid: result.grid, version }
-  claim result.grid.speeds == if @speed_axis == name { moved } else { @grid.speeds }
-  claim result.grid.loads == if @load_axis == name { moved } else { @grid.loads }
+  claim result.grid.speeds == if @speed_axis == name { reshaped } else { @grid.speeds }
+  claim result.grid.loads == if @load_axis == name { reshaped } else { @grid.loads }
   claim is_resampling(@grid, result.grid)
 
-  speeds = if @speed_axis == name { moved } else { @grid.speeds }
-  loads = if @load_axis == name { moved } else { @grid.loads }
+  speeds = if @speed_axis == name { reshaped } else { @grid.speeds }
+  loads = if @load_axis == name { reshaped } else { @grid.loads }
   Table { ..self, grid: @grid.resampled(speeds, loads), version }
 }
