@@ -72,6 +72,9 @@ Speeds and loads are integers from 0 to 65,535, and cells are signed 32-bit inte
 | `SCALE table speeds loads factor` | multiplies a region by a decimal of up to six places |
 | `SMOOTH table speeds loads` | replaces each cell of a region with a weighted mean of the 3 by 3 around it |
 | `MOVE axis from to` | moves a point between its neighbors, and gives the number of tables resampled |
+| `INSERT axis point…` | adds points, in any order, between or beyond the ends, and replies as `MOVE` does |
+| `REMOVE axis point…` | removes points, in any order, the ends included, and replies as `MOVE` does |
+| `RESPACE axis point…` | replaces all the points with these increasing ones, and replies as `MOVE` does |
 | `RANGE table low high` | limits the table's values |
 | `SLOPE table speed\|load rise run` | allows a change of at most `rise`, up or down, for each `run` units of that axis. `none` in place of the numbers removes it |
 | `LIMIT lower upper margin` | keeps `lower` at least `margin` below `upper` at every operating point, even if their axes differ |

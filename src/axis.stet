@@ -37,7 +37,11 @@ pub fn Axis.new(quantity: Quantity, points: [Point]) -> Axis {
 pub fn Axis.with_version(self, version: Int) -> Axis { Axis { ..self, version } }
 
 // A change to an axis's points.
-pub type Reshape = | move(from: Point, to: Point)
+pub type Reshape =
+  | move(from: Point, to: Point)
+  | insert(List<Point>)  // in any order
+  | remove(List<Point>)  // in any order
+  | respace(List<Point>)
 
 pub spec fn Axis.can_reshape(self, change: Reshape) -> Bool {
   match change {
@@ -45,13 +49,35 @@ pub spec fn Axis.can_reshape(self, change: Reshape) -> Bool {
     :move(from, to) => @points.has(from) and every point in @points {
       point == from or point < min(from, to) or point > max(from, to)
     }
+    :insert(added) => are_distinct(added)
+      and (every point in added { not @points.has(point) })
+      and @points.size + added.size <= 64
+    :remove(removed) => are_distinct(removed)
+      and (every point in removed { @points.has(point) })
+      and @points.size - removed.size >= 2
+    :respace(points) => 2 <= points.size <= 64
+      and every i in 1..points.size { points[i - 1] < points[i] }
   }
 }
 
+spec fn are_distinct(points: [Point]) -> Bool {
+  every j in 0..points.size {
+    every i in 0..j { points[i] != points[j] }
+  }
+}
+
+// An axis increases strictly, so to say which points it has is to say their order too.
 pub spec fn is_reshaped(before: Axis, after: Axis, change: Reshape) -> Bool {
   after.quantity == before.quantity and match change {
     :move(from, to) =>
       after.points == before.points.map(point => if point == from { to } else { point })
+    :insert(added) => every point: Point {
+      after.points.has(point) == (before.points.has(point) or added.has(point))
+    }
+    :remove(removed) => every point: Point {
+      after.points.has(point) == (before.points.has(point) and not removed.has(point))
+    }
+    :respace(points) => after.points == points
   }
 }
 
@@ -61,6 +87,9 @@ pub fn Axis.reshaped(self, change: Reshape) -> Axis {
 
   match change {
     :move(from, to) => @with_point_moved(from, to)
+    :insert(added) => @with_points(added)
+    :remove(removed) => @without_points(removed)
+    :respace(points) => Axis(@quantity, points)
   }
 }
 
@@ -71,6 +100,32 @@ fn Axis.with_point_moved(self, from: Point, to: Point) -> Axis {
 
   if not @points.has(from) { fail Rejection.no_point }
   Axis(@quantity, @points.map(point => if point == from { to } else { point }))
+}
+
+fn Axis.with_points(self, added: List<Point>) -> Axis {
+  claim succeeds == @can_reshape(:insert(added))
+  claim if succeeds { is_reshaped(self, result, :insert(added)) }
+
+  var points = copy @points
+  for point in added {
+    if points.has(point) { fail Rejection.order }
+    if points.size == max_points { fail Rejection.size }
+    points.insert(points.partition_point(other => other < point), point)
+  }
+
+  Axis(@quantity, points)
+}
+
+fn Axis.without_points(self, removed: List<Point>) -> Axis {
+  claim succeeds == @can_reshape(:remove(removed))
+  claim if succeeds { is_reshaped(self, result, :remove(removed)) }
+
+  var points = copy @points
+  for point in removed {
+    _ = points.remove(points.find(point) else fail Rejection.no_point)
+  }
+
+  Axis(@quantity, points)
 }
 
 // A place on an axis, which is `past` units into the segment that starts at point number `index`.

@@ -22,3 +22,23 @@ test "a point moves anywhere between its neighbors" {
   expect axis.with_point_moved(2000, each(0, 1000, 4000, 4001)) fails :order
   expect axis.with_point_moved(2001, 2002) fails :no_point
 }
+
+test "points are inserted and removed in any order, at the ends too" {
+  axis = Axis(:load, [1000, 2000, 4000, 5000])
+  expect axis.reshaped(:insert([65_535, 0, 3000]))
+    == Axis(:load, [0, 1000, 2000, 3000, 4000, 5000, 65_535])
+  expect axis.reshaped(:remove([5000, 1000])) == Axis(:load, [2000, 4000])
+  expect axis.reshaped(:insert([7, 9, 7])) fails :order
+  expect axis.reshaped(:remove([2000, 2000])) fails :no_point
+}
+
+test "a reshaped axis has 2 to 64 points" {
+  axis = Axis(:speed, [1000, 2000, 4000])
+  points = List.filled_by(65, i => Point(i))
+  expect axis.reshaped(:insert(points[..61])).points.size == 64
+  expect axis.reshaped(:insert(points[..62])) fails :size
+  expect axis.reshaped(:remove([4000, 1000])) fails :size
+  expect axis.reshaped(:remove(axis.points)) fails :size
+  expect axis.reshaped(:respace(points[..each(2, 64)])) succeeds
+  expect axis.reshaped(:respace(points[..each(1, 65)])) fails :size
+}

@@ -6,7 +6,7 @@ import ./grid { Grid }
 import ./numbers { Cell, Margin, Name, Pair }
 import ./regions { Factor, Region }
 import ./rejection { Part, Rejection }
-import ./table { Range, Slope, Table }
+import ./table { Range, Slope, Table, memory_size }
 
 pub type Edit =
   | add_axis(name: Name, axis: Axis)
@@ -69,11 +69,21 @@ pub fn apply(edit draft: Calibration, command: Edit) -> Text {
   }
 }
 
-// Returns roughly how many bytes the tables that a command resamples will take. No other edit makes
-// more than one table, which is too little to count.
+// Returns roughly how many bytes the tables that a command resamples will take, at their new sizes.
+// No other edit makes more than one table, which is too little to count, and a refused one makes
+// none.
 pub fn memory_to_resample(draft: Calibration, command: Edit) -> Int {
-  :reshape(axis, _) = command else return 0
-  draft.tables.values().sum(table => if table.uses_axis(axis) { table.memory_size() } else { 0 })
+  :reshape(name, change) = command else return 0
+  reshaped = draft.axis(name).reshaped(change) catch _ { return 0 }
+  draft.tables.values().sum(table => {
+    if table.speed_axis == name {
+      memory_size(reshaped, table.grid.loads)
+    } else if table.load_axis == name {
+      memory_size(table.grid.speeds, reshaped)
+    } else {
+      0
+    }
+  })
 }
 
 // Replies with the number of cells in the region.

@@ -368,6 +368,86 @@ test "a refused edit says why, and leaves nothing to commit" {
   })
 }
 
+// Commits spark and knock on the same axes, a limit between them and a spare axis. It leaves ann
+// with a session open.
+fn set_up_to_reshape() {
+  send_all("ann", [
+    "BEGIN",
+    "AXIS rpm speed 1000 2000 4000",
+    "AXIS coarse speed 1000 4000",
+    "AXIS map load 200 600",
+    "TABLE spark rpm map 100 200 300 50 120 260",
+    "TABLE knock rpm map 320",
+    "LIMIT spark knock 10",
+  ])
+  expect send("ann", "COMMIT") == "OK 1"
+  expect send("ann", "BEGIN") == "OK 1"
+}
+
+test "inserted points are interpolated or hold the edge, and are saved" {
+  with_server(() => {
+    set_up_to_reshape()
+    shown = "LIST 3\nspeeds 1000 2000 3000 4000 5000\nload 200 100 200 250 300 300\nload 600 50 120 190 260 260"
+    expect send("ann", "INSERT rpm 5000 3000") == "OK 2"
+    expect send("ann", "SHOW spark") == shown
+    expect send("ann", "COMMIT") == "OK 2"
+
+    power_loss()
+    start([])
+    expect send("bo", "SHOW spark") == shown
+  })
+}
+
+test "respacing an axis resamples its tables once" {
+  with_server(() => {
+    set_up_to_reshape()
+    expect send("ann", "RESPACE rpm 500 2500 3000 3500") == "OK 2"
+    expect send("ann", "SHOW spark")
+      == "LIST 3\nspeeds 500 2500 3000 3500\nload 200 100 225 250 275\nload 600 50 155 190 225"
+  })
+}
+
+test "an insertion isn't committed if its rounding breaks a slope" {
+  with_server(() => {
+    set_up_to_reshape()
+    send_all("ann", ["SLOPE spark speed 1 10"])
+    expect send("ann", "CHECK") == "LIST 0"
+    expect send("ann", "INSERT rpm 1005") == "OK 2"
+    expect send("ann", "COMMIT") == "ERR slope spark speed 1005 200 1"
+  })
+}
+
+test "a reshape conflicts as a move does, even if the points end up as they were" {
+  with_server(() => {
+    set_up_to_reshape()
+    send_all("ann", each("RESPACE rpm 1000 2000 4000", "INSERT rpm 9\nREMOVE rpm 9").lines())
+    (request, part) = each(
+      ("SET knock * * 330", "table knock"),
+      ("TABLE boost rpm map 0", "table boost"),
+      ("REMOVE rpm 2000", "axis rpm"),
+    )
+    send_all("bo", ["BEGIN", request])
+    (first, second) = each(("ann", "bo"), ("bo", "ann"))
+    expect send(first, "COMMIT") == "OK 2"
+    expect send(second, "COMMIT") == "ERR conflict {part}"
+  })
+}
+
+test "a refused reshape says why, and leaves nothing to commit" {
+  with_server(() => {
+    set_up_to_reshape()
+    expect send("ann", "INSERT rpm 3000 2000") == "ERR order"
+    expect send("ann", "RESPACE rpm 2000 1000") == "ERR order"
+    expect send("ann", "REMOVE rpm 2500") == "ERR no_point"
+    expect send("ann", "REMOVE map 200") == "ERR size"
+    expect send("ann", "INSERT rpm {List.filled_by(62, i => "{i + 1}").join(" ")}") == "ERR size"
+    expect send("ann", "INSERT rpm") == "ERR args"
+    expect send("ann", "INSERT air 1") == "ERR missing axis air"
+    expect send("ann", "COMMIT") == "OK 1"
+    expect send("ann", "INSERT rpm 1") == "ERR no_session"
+  })
+}
+
 test "a session lasts through a long pause, but not through an hour's" {
   with_server(() => {
     send_all("ann", ["BEGIN"])

@@ -24,6 +24,7 @@ const max_page_size = 1_000
 const commands: List<Text> = [
   "AXES", "TABLES", "SHOW", "LOOKUP", "BEGIN", "COMMIT", "ABORT", "AXIS", "TABLE", "SET", "SCALE",
   "SMOOTH", "MOVE", "RANGE", "SLOPE", "LIMIT", "DROP", "CLEAR", "PAGE", "RULES", "CHECK",
+  "INSERT", "REMOVE", "RESPACE",
 ]
 
 pub fn parse(line: [u8]) -> Request {
@@ -59,6 +60,12 @@ pub fn parse(line: [u8]) -> Request {
       :change(:smooth(parse_name(table), parse_region(speeds, loads)))
     ["MOVE", axis, from, to] =>
       :change(:reshape(parse_name(axis), :move(parse_point(from), parse_point(to))))
+    ["INSERT", axis, _, ..] =>
+      :change(:reshape(parse_name(axis), :insert(words[2..].map(parse_point))))
+    ["REMOVE", axis, _, ..] =>
+      :change(:reshape(parse_name(axis), :remove(words[2..].map(parse_point))))
+    ["RESPACE", axis, _, ..] =>
+      :change(:reshape(parse_name(axis), :respace(words[2..].map(parse_point))))
     ["RANGE", table, low, high] => :change(:set_range(parse_name(table), parse_range(low, high)))
     ["SLOPE", table, along, "none"] =>
       :change(:set_slope(parse_name(table), parse_quantity(along), none))

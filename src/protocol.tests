@@ -19,6 +19,12 @@ test refusal {
   "SET a * * -2147483648 2147483647" => "accepted"
   "SET a * * 2147483648"             => "overflow"
   "SET a * * -99999999999999999999"  => "overflow"
+  "INSERT rpm"                       => "args"
+  "REMOVE rpm"                       => "args"
+  "RESPACE rpm"                      => "args"
+  "INSERT rpm 65536"                 => "overflow"
+  "REMOVE rpm -1"                    => "overflow"
+  "RESPACE rpm 1 2.5"                => "bad"
   "RANGE a 2 1"                      => "order"
   "SLOPE a speed 1 0"                => "bad"
   "SLOPE a load -1 5"                => "bad"
