@@ -75,6 +75,7 @@ Speeds and loads are integers from 0 to 65,535, and cells are signed 32-bit inte
 | `INSERT axis point…` | adds points, in any order, between or beyond the ends, and replies as `MOVE` does |
 | `REMOVE axis point…` | removes points, in any order, the ends included, and replies as `MOVE` does |
 | `RESPACE axis point…` | replaces all the points with these increasing ones, and replies as `MOVE` does |
+| `REGRID table speed-axis load-axis` | resamples one table onto those axes, which it follows from then on |
 | `RANGE table low high` | limits the table's values |
 | `SLOPE table speed\|load rise run` | allows a change of at most `rise`, up or down, for each `run` units of that axis. `none` in place of the numbers removes it |
 | `LIMIT lower upper margin` | keeps `lower` at least `margin` below `upper` at every operating point, even if their axes differ |

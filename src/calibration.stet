@@ -204,6 +204,15 @@ pub fn Calibration.reshape_axis(edit self, axis_name: Name, change: Reshape) -> 
   @tables.count((_, table) => table.uses_axis(axis_name))
 }
 
+// Resamples one table onto the named axes.
+pub fn Calibration.regrid(edit self, name: Name, speed_axis: Name, load_axis: Name) {
+  table = @table(name)
+  (speeds, loads) = (@axis(speed_axis), @axis(load_axis))
+  if speeds.quantity is not :speed or loads.quantity is not :load { fail Rejection.quantity }
+  grid = table.grid.resampled(speeds, loads)
+  @update_table(name, Table { ..table.value, speed_axis, load_axis, grid })
+}
+
 pub fn Calibration.set_limit(edit self, pair: Pair, margin: Margin) {
   if not @tables.has(pair.lower) { fail Rejection.missing(:table(pair.lower)) }
   if not @tables.has(pair.upper) { fail Rejection.missing(:table(pair.upper)) }

@@ -63,7 +63,7 @@ pub fn Client.respond(edit self, request: Request) -> Text {
       @session = Session(state.calibration())
       "OK {state.revision}"
     }
-    :change(command) if command is :reshape(_, _) => {
+    :change(command) if command is :reshape(_, _) | :regrid(_, _, _) => {
       (edited, reply) = resample(@session else fail Rejection.no_session, command)
       @session = edited
       reply

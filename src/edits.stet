@@ -15,6 +15,7 @@ pub type Edit =
   | scale(table: Name, region: Region, factor: Factor)
   | smooth(table: Name, region: Region)
   | reshape(axis: Name, change: Reshape)
+  | regrid(table: Name, speed_axis: Name, load_axis: Name)
   | set_range(table: Name, range: Range)
   | set_slope(table: Name, along: Quantity, slope: Slope?)
   | set_limit(pair: Pair, margin: Margin)
@@ -45,6 +46,10 @@ pub fn apply(edit draft: Calibration, command: Edit) -> Text {
     :smooth(name, region) =>
       edit_region(edit draft, name, region, grid => regions.smooth(grid, region))
     :reshape(name, change) => "OK {draft.reshape_axis(name, change)}"
+    :regrid(name, speed_axis, load_axis) => {
+      draft.regrid(name, speed_axis, load_axis)
+      "OK"
+    }
     :set_range(name, range) => {
       draft.update_table(name, Table { ..draft.table(name).value, range })
       "OK"
@@ -70,7 +75,7 @@ pub fn apply(edit draft: Calibration, command: Edit) -> Text {
 }
 
 // Returns roughly how many bytes the tables that a command resamples will take, at their new sizes.
-// No other edit makes more than one table, which is too little to count, and a refused one makes
+// Only a reshape makes more than one table, and one is too little to count. A refused reshape makes
 // none.
 pub fn memory_to_resample(draft: Calibration, command: Edit) -> Int {
   :reshape(name, change) = command else return 0

@@ -29,6 +29,11 @@ pub spec fn is_allowed(draft: Calibration, command: Edit) -> Bool {
       and products_fit(table.grid, region, factor)
     :smooth(name, region) => draft.tables.get(name) is some(table) and region.area(table.grid) > 0
     :reshape(name, change) => draft.axes.get(name) is some(axis) and axis.can_reshape(change)
+    :regrid(name, speed_axis, load_axis) => draft.tables.has(name)
+      and draft.axes.get(speed_axis) is some(speeds)
+      and speeds.quantity is :speed
+      and draft.axes.get(load_axis) is some(loads)
+      and loads.quantity is :load
     :set_range(name, _) | :set_slope(name, _, _) => draft.tables.has(name)
     :set_limit(pair, _) => draft.tables.has(pair.lower)
       and draft.tables.has(pair.upper)
@@ -59,6 +64,7 @@ pub spec fn is_carried_out(before: Calibration, after: Calibration, command: Edi
     :set(name, _, _)
       | :scale(name, _, _)
       | :smooth(name, _)
+      | :regrid(name, _, _)
       | :set_range(name, _)
       | :set_slope(name, _, _) => before.tables.get(name) is some(was)
         and after.tables.get(name) is some(now)
@@ -87,6 +93,8 @@ spec fn is_edited_table(was: Table, now: Table, command: Edit) -> Bool {
     :scale(_, region, factor) => keeps_rules and is_scaled(was.grid, now.grid, region, factor)
     :smooth(_, region) => keeps_rules and is_smoothed(was.grid, now.grid, region)
     :reshape(_, _) => keeps_rules and is_resampling(was.grid, now.grid)
+    :regrid(_, speed_axis, load_axis) => is_resampling(was.grid, now.grid)
+      and now == Table { ..kept, speed_axis, load_axis, grid: now.grid }
     :set_range(_, range) => now == Table { ..kept, range }
     :set_slope(_, :speed, slope) => now == Table { ..kept, speed_slope: slope }
     :set_slope(_, :load, slope) => now == Table { ..kept, load_slope: slope }
@@ -136,7 +144,7 @@ spec fn touches_table(draft: Calibration, command: Edit, table: Name) -> Bool {
   match command {
     :add_table(name, _, _, _) | :drop(:table(name)) => name == table
     :set(name, _, _) | :scale(name, _, _) | :smooth(name, _) => name == table
-    :set_range(name, _) | :set_slope(name, _, _) => name == table
+    :regrid(name, _, _) | :set_range(name, _) | :set_slope(name, _, _) => name == table
     :reshape(axis, _) => draft.tables.get(table) is some(found) and is_on_axis(found, axis)
     else => false
   }

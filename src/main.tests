@@ -433,7 +433,76 @@ test "a reshape conflicts as a move does, even if the points end up as they were
   })
 }
 
-test "a refused reshape says why, and leaves nothing to commit" {
+test "a regridded table keeps its rules, and follows only its new axes" {
+  with_server(() => {
+    set_up_to_reshape()
+    shown = "LIST 4\nspeeds 1000 4000\nload 200 100 300\nload 300 88 290\nload 600 50 260"
+    send_all("ann", ["RANGE spark 0 400", "AXIS air load 200 300 600"])
+    expect send("ann", "REGRID spark coarse air") == "OK"
+    expect send("ann", "SHOW spark") == shown
+    expect send("ann", "TABLES") == "LIST 2\nknock rpm map\nspark coarse air"
+    expect send("ann", "RULES spark") == "LIST 2\nrange 0 400\nlimit spark knock 10"
+    expect send("ann", "INSERT rpm 3000") == "OK 1"
+    expect send("ann", "COMMIT") == "OK 2"
+
+    power_loss()
+    start([])
+    expect send("bo", "SHOW spark") == shown
+  })
+}
+
+test "a regrid isn't committed if it breaks a limit" {
+  with_server(() => {
+    set_up_to_reshape()
+    send_all("ann", ["SET knock * * 110 210 310 110 210 310"])
+    expect send("ann", "COMMIT") == "OK 2"
+    send_all("ann", ["BEGIN", "REGRID knock coarse map"])
+    expect send("ann", "COMMIT") == "ERR limit spark knock 2000 200 34"
+  })
+}
+
+test "a regrid conflicts with a change to its old or new axis, whichever is committed first" {
+  with_server(() => {
+    set_up_to_reshape()
+    send_all("bo", ["BEGIN"])
+    send_all("ann", ["REGRID spark coarse map"])
+    (request, reply) = each(
+      ("INSERT coarse 3000", "OK 0"),
+      ("RESPACE coarse 1000 4000", "OK 0"),
+      ("DROP AXIS coarse", "OK"),
+      ("RESPACE rpm 1000 2000 4000", "OK 2"),
+      ("REGRID spark rpm map", "OK"),
+    )
+    expect send("bo", request) == reply
+    (first, second) = each(("ann", "bo"), ("bo", "ann"))
+    expect send(first, "COMMIT") == "OK 2"
+    expect send(second, "COMMIT") == "ERR conflict table spark"
+  })
+}
+
+test "two tables can be regridded onto one axis at once" {
+  with_server(() => {
+    set_up_to_reshape()
+    send_all("ann", ["REGRID spark coarse map"])
+    send_all("bo", ["BEGIN", "REGRID knock coarse map"])
+    replies = simulate(only: [], () => tasks.map_index(2, i => send(["ann", "bo"][i], "COMMIT")))
+    expect replies.sorted() == ["OK 2", "OK 3"]
+  })
+}
+
+test "a regrid doesn't conflict over an axis that its table was on only partway through" {
+  with_server(() => {
+    set_up_to_reshape()
+    send_all("ann", ["REGRID spark coarse map", "REGRID spark rpm map"])
+    send_all("ann", ["TABLE boost coarse map 0", "REGRID boost rpm map"])
+    send_all("bo", ["BEGIN", each("INSERT coarse 3000", "DROP AXIS coarse")])
+    (first, second) = each(("ann", "bo"), ("bo", "ann"))
+    expect send(first, "COMMIT") == "OK 2"
+    expect send(second, "COMMIT") == "OK 3"
+  })
+}
+
+test "a refused reshape or regrid says why, and leaves nothing to commit" {
   with_server(() => {
     set_up_to_reshape()
     expect send("ann", "INSERT rpm 3000 2000") == "ERR order"
@@ -443,6 +512,9 @@ test "a refused reshape says why, and leaves nothing to commit" {
     expect send("ann", "INSERT rpm {List.filled_by(62, i => "{i + 1}").join(" ")}") == "ERR size"
     expect send("ann", "INSERT rpm") == "ERR args"
     expect send("ann", "INSERT air 1") == "ERR missing axis air"
+    expect send("ann", "REGRID spark map rpm") == "ERR quantity"
+    expect send("ann", "REGRID spark rpm air") == "ERR missing axis air"
+    expect send("ann", "REGRID fuel rpm map") == "ERR missing table fuel"
     expect send("ann", "COMMIT") == "OK 1"
     expect send("ann", "INSERT rpm 1") == "ERR no_session"
   })

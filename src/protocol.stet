@@ -24,7 +24,7 @@ const max_page_size = 1_000
 const commands: List<Text> = [
   "AXES", "TABLES", "SHOW", "LOOKUP", "BEGIN", "COMMIT", "ABORT", "AXIS", "TABLE", "SET", "SCALE",
   "SMOOTH", "MOVE", "RANGE", "SLOPE", "LIMIT", "DROP", "CLEAR", "PAGE", "RULES", "CHECK",
-  "INSERT", "REMOVE", "RESPACE",
+  "INSERT", "REMOVE", "RESPACE", "REGRID",
 ]
 
 pub fn parse(line: [u8]) -> Request {
@@ -66,6 +66,8 @@ pub fn parse(line: [u8]) -> Request {
       :change(:reshape(parse_name(axis), :remove(words[2..].map(parse_point))))
     ["RESPACE", axis, _, ..] =>
       :change(:reshape(parse_name(axis), :respace(words[2..].map(parse_point))))
+    ["REGRID", table, speeds, loads] =>
+      :change(:regrid(parse_name(table), parse_name(speeds), parse_name(loads)))
     ["RANGE", table, low, high] => :change(:set_range(parse_name(table), parse_range(low, high)))
     ["SLOPE", table, along, "none"] =>
       :change(:set_slope(parse_name(table), parse_quantity(along), none))

@@ -25,6 +25,9 @@ test refusal {
   "INSERT rpm 65536"                 => "overflow"
   "REMOVE rpm -1"                    => "overflow"
   "RESPACE rpm 1 2.5"                => "bad"
+  "REGRID a rpm"                     => "args"
+  "REGRID a rpm map air"             => "args"
+  "REGRID a rpm a/b"                 => "bad"
   "RANGE a 2 1"                      => "order"
   "SLOPE a speed 1 0"                => "bad"
   "SLOPE a load -1 5"                => "bad"
