@@ -23,6 +23,7 @@ None.
 - Each broken rule is reported once, at its first place by load and then speed.
 - Any edit to an axis, a limit, or a table or its range or slopes counts for conflicts, even if it changes no value. So does reshaping an axis to the points that it had, regridding a table onto the axes that it's on, or dropping a part and making it again.
 - `REGRID` is an edit to its table, and to no axis. It doesn't conflict over an axis that the table was on only partway through the session.
+- A table that joins an axis and is regridded off it, in commits made while a session changes that axis, still conflicts with that session. For this a table remembers the axes that it has been regridded from, at about 100 bytes each, which no quota counts.
 - Work that has since been dropped doesn't conflict. An axis change can be committed although a table was made on that axis, or regridded to or from it, and dropped meanwhile. And if two overlapping sessions make a part with the same name and contents, a third may not notice that one has been dropped and the other committed in its place.
 - Each reshape or `REGRID` resamples the draft once, as it then is, so undoing it doesn't restore what was lost. A point beyond the old ends gets the edge's values. Rounding alone can break a slope or a limit, and the commit is then refused.
 - Smoothing weighs neighbors by distance, which is 1:2:1 on an even axis and leaves a plane unchanged on any. An edge cell is smoothed only along its edge, so a corner never changes.

@@ -5,7 +5,7 @@ import ./grid { Grid, is_resampling }
 import ./limit { Limit }
 import ./numbers { Cell, Margin, Name, Pair }
 import ./rejection { Part, Rejection }
-import ./table { Table }
+import ./table { FormerAxis, Table }
 
 // These quotas bound the server's memory, and the work of one request.
 const max_axes = 1_000
@@ -204,13 +204,35 @@ pub fn Calibration.reshape_axis(edit self, axis_name: Name, change: Reshape) -> 
   @tables.count((_, table) => table.uses_axis(axis_name))
 }
 
-// Resamples one table onto the named axes.
-pub fn Calibration.regrid(edit self, name: Name, speed_axis: Name, load_axis: Name) {
+// Resamples one table onto the named axes. `base` is the version that the session began from.
+pub fn Calibration.regrid(
+  edit self,
+  base: Calibration,
+  name: Name,
+  speed_axis: Name,
+  load_axis: Name,
+) {
   table = @table(name)
   (speeds, loads) = (@axis(speed_axis), @axis(load_axis))
   if speeds.quantity is not :speed or loads.quantity is not :load { fail Rejection.quantity }
   grid = table.grid.resampled(speeds, loads)
-  @update_table(name, Table { ..table.value, speed_axis, load_axis, grid })
+  former_axes = if base.tables.get(name) is some(original) {
+    Frozen.of(@former_axes_after_regrid(table, original))
+  } else {
+    table.former_axes
+  }
+
+  @update_table(name, Table { ..table.value, speed_axis, load_axis, grid, former_axes })
+}
+
+// Each axis is listed once. A dropped one is forgotten, as any change to it conflicts with the
+// drop.
+fn Calibration.former_axes_after_regrid(self, table: Table, original: Table) -> List<FormerAxis> {
+  var axes =
+    table.former_axes.filter(axis => @axes.has(axis.name) and not original.uses_axis(axis.name))
+  axes.push(FormerAxis { name: original.speed_axis, version: @last_version })
+  axes.push(FormerAxis { name: original.load_axis, version: @last_version })
+  axes
 }
 
 pub fn Calibration.set_limit(edit self, pair: Pair, margin: Margin) {

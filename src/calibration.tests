@@ -20,6 +20,18 @@ test "a table can't be put together with other points than its own" {
   expect Calibration(axes, sample().tables, Map(), 0) fails :conflict(:table("spark"))
 }
 
+test "a table lists each of its former axes once, and forgets those that were dropped" {
+  var calibration = sample()
+  for i in 0..5 {
+    base = calibration
+    calibration.add_axis("rpm{i}", Axis(:speed, [1, 2]))
+    calibration.regrid(base, "spark", "rpm{i}", "map")
+    if i is 1..=3 { calibration.drop(:axis("rpm{i - 1}")) }
+  }
+
+  expect calibration.table("spark").former_axes.map(axis => axis.name) == ["rpm", "rpm3", "map"]
+}
+
 test "a limit needs two different tables" {
   var calibration = sample()
   expect calibration.set_limit(Pair { lower: "spark", upper: "spark" }, 0) fails :bad

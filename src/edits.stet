@@ -21,8 +21,8 @@ pub type Edit =
   | set_limit(pair: Pair, margin: Margin)
   | drop(Part)
 
-// Returns the reply.
-pub fn apply(edit draft: Calibration, command: Edit) -> Text {
+// Returns the reply. `base` is the version that the draft began from.
+pub fn apply(edit draft: Calibration, base: Calibration, command: Edit) -> Text {
   // A command that's refused changes nothing.
   claim if fails { identical(draft, old draft) }
   claim succeeds == effects.is_allowed(old draft, command)
@@ -47,7 +47,7 @@ pub fn apply(edit draft: Calibration, command: Edit) -> Text {
       edit_region(edit draft, name, region, grid => regions.smooth(grid, region))
     :reshape(name, change) => "OK {draft.reshape_axis(name, change)}"
     :regrid(name, speed_axis, load_axis) => {
-      draft.regrid(name, speed_axis, load_axis)
+      draft.regrid(base, name, speed_axis, load_axis)
       "OK"
     }
     :set_range(name, range) => {

@@ -94,7 +94,8 @@ spec fn is_edited_table(was: Table, now: Table, command: Edit) -> Bool {
     :smooth(_, region) => keeps_rules and is_smoothed(was.grid, now.grid, region)
     :reshape(_, _) => keeps_rules and is_resampling(was.grid, now.grid)
     :regrid(_, speed_axis, load_axis) => is_resampling(was.grid, now.grid)
-      and now == Table { ..kept, speed_axis, load_axis, grid: now.grid }
+      and now
+        == Table { ..kept, speed_axis, load_axis, grid: now.grid, former_axes: now.former_axes }
     :set_range(_, range) => now == Table { ..kept, range }
     :set_slope(_, :speed, slope) => now == Table { ..kept, speed_slope: slope }
     :set_slope(_, :load, slope) => now == Table { ..kept, load_slope: slope }

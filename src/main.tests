@@ -502,6 +502,35 @@ test "a regrid doesn't conflict over an axis that its table was on only partway 
   })
 }
 
+// Neither ann's draft nor the latest commit has the table on her axis.
+test "a regrid conflicts with a change to an axis that its table has been on since BEGIN" {
+  with_server(() => {
+    set_up_to_reshape()
+    change = each("INSERT coarse 3000", "DROP AXIS coarse")
+    (arrival, name) =
+      each(("REGRID spark coarse map", "spark"), ("TABLE boost coarse map 0", "boost"))
+    send_all("ann", [change])
+    send_all("bo", ["BEGIN", arrival, "COMMIT", "BEGIN", "REGRID {name} rpm map", "COMMIT"])
+    if each(true, false) {
+      send_all("bo", ["BEGIN", "AXIS fine speed 1 2", "REGRID {name} fine map", "COMMIT"])
+    }
+
+    expect send("ann", "COMMIT") == "ERR conflict table {name}"
+    send_all("ann", ["ABORT", "BEGIN", change, "COMMIT"])
+  })
+}
+
+test "a regrid doesn't conflict once its table has been dropped" {
+  with_server(() => {
+    set_up_to_reshape()
+    send_all("ann", ["INSERT coarse 3000"])
+    send_all("bo", ["BEGIN", "TABLE boost coarse map 0", "COMMIT"])
+    send_all("bo", ["BEGIN", "REGRID boost rpm map", "COMMIT"])
+    send_all("bo", ["BEGIN", "DROP TABLE boost", "TABLE boost rpm map 0", "COMMIT"])
+    expect send("ann", "COMMIT") == "OK 5"
+  })
+}
+
 test "a refused reshape or regrid says why, and leaves nothing to commit" {
   with_server(() => {
     set_up_to_reshape()

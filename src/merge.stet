@@ -4,6 +4,7 @@
 part proofs/merge
 
 import ./calibration { Calibration }
+import ./numbers { Name }
 import ./rejection { Rejection }
 
 pub fn merge(base: Calibration, mine: Calibration, theirs: Calibration) -> Calibration {
@@ -22,6 +23,13 @@ pub fn merge(base: Calibration, mine: Calibration, theirs: Calibration) -> Calib
     not edits_on_changed_axis(base, mine, theirs) and not edits_on_changed_axis(base, theirs, mine)
   }
 
+  // That goes for a table that has been regridded off the axis too.
+  claim if succeeds {
+    not edits_from_changed_axis(base, mine, theirs)
+      and not edits_from_changed_axis(base, theirs, mine)
+      and not regrids_from_changed_axis(base, theirs, mine)
+  }
+
   // A version that a committed part has had isn't given out by a later session.
   claim if succeeds { result.last_version >= theirs.last_version }
 
@@ -36,6 +44,8 @@ pub fn merge(base: Calibration, mine: Calibration, theirs: Calibration) -> Calib
   if find_clash(base.limits, mine.limits, theirs.limits) is some(pair) {
     fail Rejection.conflict(:limit(pair))
   }
+
+  if find_regrid_clash(base, mine, theirs) is some(name) { fail Rejection.conflict(:table(name)) }
 
   axes = combine(base.axes, mine.axes, theirs.axes)
   tables = combine(base.tables, mine.tables, theirs.tables)
@@ -74,6 +84,35 @@ pub spec fn edits_on_changed_axis(
   }
 }
 
+// `editor` edited or dropped a table that began on an axis that `changer` changed.
+pub spec fn edits_from_changed_axis(
+  base: Calibration,
+  editor: Calibration,
+  changer: Calibration,
+) -> Bool {
+  any name, table in base.tables {
+    editor.tables.get(name) != table
+      and (changer.axes.get(table.speed_axis) != base.axes.get(table.speed_axis)
+        or changer.axes.get(table.load_axis) != base.axes.get(table.load_axis))
+  }
+}
+
+// A commit since `base` regridded a table from an axis that `mine` changed or dropped. An earlier
+// one may have put the table on that axis, so `base` needn't have it there.
+pub spec fn regrids_from_changed_axis(
+  base: Calibration,
+  theirs: Calibration,
+  mine: Calibration,
+) -> Bool {
+  any name, table in theirs.tables {
+    any former in table.former_axes.value {
+      base.axes.has(former.name)
+        and mine.axes.get(former.name) != base.axes.get(former.name)
+        and not (base.tables.get(name) is some(was) and was.former_axes.has(former))
+    }
+  }
+}
+
 // `limiter` made or changed a limit on a table that `dropper` dropped.
 spec fn limits_dropped_table(
   base: Calibration,
@@ -103,6 +142,7 @@ pub spec fn are_independent(base: Calibration, mine: Calibration, theirs: Calibr
     and change_different_parts(base.limits, mine.limits, theirs.limits)
     and not edits_on_changed_axis(base, mine, theirs)
     and not edits_on_changed_axis(base, theirs, mine)
+    and not regrids_from_changed_axis(base, theirs, mine)
     and not limits_dropped_table(base, mine, theirs)
     and not limits_dropped_table(base, theirs, mine)
 }
@@ -123,6 +163,22 @@ fn find_clash<K: Key + Copy + Owned, V: Equal>(
 
   for key in mine.keys() + base.keys() {
     if mine.get(key) != base.get(key) and theirs.get(key) != base.get(key) { return key }
+  }
+
+  none
+}
+
+// Returns a table that others have regridded from an axis that this session changed or dropped.
+fn find_regrid_clash(base: Calibration, mine: Calibration, theirs: Calibration) -> Name? {
+  claim (result is not none) == regrids_from_changed_axis(base, theirs, mine)
+
+  for name, table in theirs.tables {
+    for former in table.former_axes.value {
+      if base.axes.get(former.name) is some(axis) and mine.axes.get(former.name) != axis {
+        is_old = base.tables.get(name) is some(was) and was.former_axes.has(former)
+        if not is_old { return name }
+      }
+    }
   }
 
   none

@@ -53,7 +53,7 @@ pub fn Session.apply(edit self, command: Edit) -> Text {
     }
   }
 
-  reply = edits.apply(edit @draft, command)
+  reply = edits.apply(edit @draft, @base, command)
   @report = none
   reply
 }

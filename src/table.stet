@@ -14,6 +14,10 @@ pub type Step = Int where -(1 << 32) < it < 1 << 32
 
 pub fn Slope.allows(self, step: Step, gap: Point) -> Bool { step.abs() * @run <= @rise * gap }
 
+// An axis that a table was on at the start of a session which regridded it. `version` is the
+// draft's last at that time, and tells one such session from another.
+pub data FormerAxis { name: Name, version: Int }
+
 // The grid has its own copy of each axis, so a table can be looked up by itself. A Calibration
 // keeps those copies equal to the named axes.
 pub data Table {
@@ -24,6 +28,8 @@ pub data Table {
   speed_slope: Slope? = none,
   load_slope: Slope? = none,
   version: Int = 0,  // Calibration explains versions.
+  // The merge needs these, since a table can join an axis and leave it while one session is open.
+  former_axes: Frozen<List<FormerAxis>> = Frozen.of([]),
 }
 
 pub fn Table.uses_axis(self, name: Name) -> Bool { @speed_axis == name or @load_axis == name }
