@@ -88,6 +88,9 @@ A region's `speeds` and `loads` are each `*`, one point such as `2000`, or a spa
 | `POINTS speed load …` | adds operating points to the connection's set, and gives its size. `CLEAR` empties it |
 | `REPLAY [table…]` | compares the draft with the version that it began from, and replies `OK kept total`. It keeps the largest 10,000 of the lookups that differ |
 | `PAGE skip count` | up to 1,000 of those, largest first, as `table speed load old new difference` |
+| `DRIFT [table…]` | each table's worst change since `BEGIN`, as `table speed load change`, in order of name. It needs no points, and keeps a replay's pages |
+
+`DRIFT` looks at every speed of either version at every load of either version. The change there is the new interpolation minus the old, rounded away from zero. A tie goes to the lowest load and then the lowest speed, and a table with no change has no line.
 
 A commit can be refused with one of these. src/rejection.stet explains every other reason.
 

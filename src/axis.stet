@@ -143,3 +143,27 @@ pub fn Axis.locate(self, point: Point) -> Position {
   index = @points[1..last].partition_point(inner => inner <= held)
   Position { index, past: held - @points[index], width: @points[index + 1] - @points[index] }
 }
+
+// A point of either of two axes, and its position on each.
+pub data GridLine { point: Point, on_first: Position, on_second: Position }
+
+pub spec fn GridLine.is_on(self, first: Axis, second: Axis) -> Bool {
+  @on_first == first.locate(@point) and @on_second == second.locate(@point)
+}
+
+pub fn grid_lines(first: Axis, second: Axis) -> List<GridLine> {
+  claim every line in result {
+    line.is_on(first, second) and (first.points + second.points).has(line.point)
+  }
+
+  claim every point in first.points + second.points {
+    any line in result { line.point == point }
+  }
+
+  points = (first.points + second.points.filter(point => not first.points.has(point))).sorted()
+  points.map(point => GridLine {
+    point,
+    on_first: first.locate(point),
+    on_second: second.locate(point),
+  })
+}

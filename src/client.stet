@@ -9,6 +9,7 @@ import server/rules
 import server/saved_state
 import ./calibration { Calibration }
 import ./checks
+import ./drift { drift }
 import ./edits { Edit }
 import ./merge { merge }
 import ./numbers { Name, OperatingPoint }
@@ -98,6 +99,12 @@ pub fn Client.respond(edit self, request: Request) -> Text {
       "OK"
     }
     :replay(tables) => @replay(tables)
+    :drift(tables) => {
+      session = @session else fail Rejection.no_session
+      compute(
+        () => queries.listing(drift(session.base, session.draft, tables).map(line => line.words()))
+      )
+    }
     :page(skip, count) => {
       session = @session else fail Rejection.no_session
       report = session.report else fail Rejection.no_replay

@@ -44,6 +44,20 @@ test "a move that's canceled is refused as busy, and leaves the draft as it was"
   expect client.ask("MOVE rpm 2000 3000") == "OK 1"
 }
 
+test "a reshape, a regrid or a drift that's canceled is refused as busy, and keeps the session" {
+  var client = client_with_an_edit()
+  expect client.ask("REPLAY") == "OK 1 1"
+  request = each("INSERT rpm 1500", "REGRID spark rpm map", "DRIFT")
+  reply = tasks.limit_waits(1s, () => {
+    _ = tasks.sleep(2s)
+    client.ask(request)
+  })
+
+  expect reply == "ERR busy"
+  expect client.ask("PAGE 0 9") == "LIST 1\nspark 1000 200 0 7 7"
+  expect client.ask("DRIFT") == "LIST 1\nspark 1000 200 7"
+}
+
 test "a replay's pages outlast a refused edit, a refused replay and a repeated point" {
   var client = client_with_an_edit()
   expect client.ask("REPLAY") == "OK 1 1"

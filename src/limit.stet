@@ -46,8 +46,8 @@ pub spec fn holds_on_grid_lines(lower: Grid, upper: Grid, margin: Int) -> Bool {
 pub fn find_excess(lower: Grid, upper: Grid, margin: Margin) -> Excess? {
   claim (result is none) == holds_on_grid_lines(lower, upper, margin)
 
-  columns = grid_lines(lower.speeds, upper.speeds)
-  rows = grid_lines(lower.loads, upper.loads)
+  columns = axis.grid_lines(lower.speeds, upper.speeds)
+  rows = axis.grid_lines(lower.loads, upper.loads)
   for rows_done, row in rows {
     invariant every earlier in rows[..rows_done] {
       every column in columns { holds_at(lower, upper, margin, column.point, earlier.point) }
@@ -67,39 +67,21 @@ pub fn find_excess(lower: Grid, upper: Grid, margin: Margin) -> Excess? {
   none
 }
 
-// A point of either table's axis, and its position on each.
-data GridLine { point: Point, on_lower: Position, on_upper: Position }
-
-spec fn GridLine.is_on(self, lower: Axis, upper: Axis) -> Bool {
-  @on_lower == lower.locate(@point) and @on_upper == upper.locate(@point)
-}
-
-fn grid_lines(lower: Axis, upper: Axis) -> List<GridLine> {
-  claim every line in result {
-    line.is_on(lower, upper) and (lower.points + upper.points).has(line.point)
-  }
-
-  claim every point in lower.points + upper.points {
-    any line in result { line.point == point }
-  }
-
-  points = (lower.points + upper.points.filter(point => not lower.points.has(point))).sorted()
-  points.map(point => GridLine {
-    point,
-    on_lower: lower.locate(point),
-    on_upper: upper.locate(point),
-  })
-}
-
-fn excess_at(lower: Grid, upper: Grid, margin: Margin, column: GridLine, row: GridLine) -> Int? {
+fn excess_at(
+  lower: Grid,
+  upper: Grid,
+  margin: Margin,
+  column: axis.GridLine,
+  row: axis.GridLine,
+) -> Int? {
   proved require column.is_on(lower.speeds, upper.speeds), row.is_on(lower.loads, upper.loads)
 
   claim (result is none) == holds_at(lower, upper, margin, column.point, row.point)
 
-  lower_area = i128(column.on_lower.width * row.on_lower.width)
-  upper_area = i128(column.on_upper.width * row.on_upper.width)
-  excess = (lower.numerator(column.on_lower, row.on_lower) + lower_area * margin) * upper_area
-    - upper.numerator(column.on_upper, row.on_upper) * lower_area
+  lower_area = i128(column.on_first.width * row.on_first.width)
+  upper_area = i128(column.on_second.width * row.on_second.width)
+  excess = (lower.numerator(column.on_first, row.on_first) + lower_area * margin) * upper_area
+    - upper.numerator(column.on_second, row.on_second) * lower_area
   if excess <= 0 { return none }
   Int.of((excess - 1) / (lower_area * upper_area) + 1)
     else panic("two cells and a margin add up to less than 2^33")

@@ -390,11 +390,38 @@ test "inserted points are interpolated or hold the edge, and are saved" {
     shown = "LIST 3\nspeeds 1000 2000 3000 4000 5000\nload 200 100 200 250 300 300\nload 600 50 120 190 260 260"
     expect send("ann", "INSERT rpm 5000 3000") == "OK 2"
     expect send("ann", "SHOW spark") == shown
+    expect send("ann", "DRIFT") == "LIST 0"
     expect send("ann", "COMMIT") == "OK 2"
 
     power_loss()
     start([])
     expect send("bo", "SHOW spark") == shown
+  })
+}
+
+test "drift shows what a removal or any other edit cost, and keeps a replay's pages" {
+  with_server(() => {
+    set_up_to_reshape()
+    expect send("ann", "REMOVE rpm 2000") == "OK 2"
+    send_all("ann", ["POINTS 2000 200"])
+    expect send("ann", "REPLAY") == "OK 1 1"
+    expect send("ann", "DRIFT") == "LIST 1\nspark 2000 200 -34"
+    expect send("ann", "PAGE 0 1") == "LIST 1\nspark 2000 200 200 167 -33"
+    send_all("ann", ["SET knock * * 330"])
+    expect send("ann", each("DRIFT", "DRIFT spark knock spark"))
+      == "LIST 2\nknock 1000 200 10\nspark 2000 200 -34"
+    expect send("ann", "DRIFT spark") == "LIST 1\nspark 2000 200 -34"
+  })
+}
+
+test "drift leaves out new tables, dropped ones and others' commits" {
+  with_server(() => {
+    set_up()
+    send_all("ann", ["BEGIN", "TABLE boost rpm map 7", "DROP TABLE fuel"])
+    send_all("bo", ["BEGIN", "SET knock * * 0", "COMMIT"])
+    expect send("ann", "DRIFT") == "LIST 0"
+    name = each("boost", "fuel")
+    expect send("ann", "DRIFT spark {name}") == "ERR missing table {name}"
   })
 }
 
@@ -404,6 +431,7 @@ test "respacing an axis resamples its tables once" {
     expect send("ann", "RESPACE rpm 500 2500 3000 3500") == "OK 2"
     expect send("ann", "SHOW spark")
       == "LIST 3\nspeeds 500 2500 3000 3500\nload 200 100 225 250 275\nload 600 50 155 190 225"
+    expect send("ann", "DRIFT") == "LIST 1\nspark 4000 600 -35"
   })
 }
 
@@ -413,6 +441,7 @@ test "an insertion isn't committed if its rounding breaks a slope" {
     send_all("ann", ["SLOPE spark speed 1 10"])
     expect send("ann", "CHECK") == "LIST 0"
     expect send("ann", "INSERT rpm 1005") == "OK 2"
+    expect send("ann", "DRIFT") == "LIST 1\nspark 1005 200 1"
     expect send("ann", "COMMIT") == "ERR slope spark speed 1005 200 1"
   })
 }
@@ -544,8 +573,9 @@ test "a refused reshape or regrid says why, and leaves nothing to commit" {
     expect send("ann", "REGRID spark map rpm") == "ERR quantity"
     expect send("ann", "REGRID spark rpm air") == "ERR missing axis air"
     expect send("ann", "REGRID fuel rpm map") == "ERR missing table fuel"
+    expect send("ann", "DRIFT fuel") == "ERR missing table fuel"
     expect send("ann", "COMMIT") == "OK 1"
-    expect send("ann", "INSERT rpm 1") == "ERR no_session"
+    expect send("ann", each("INSERT rpm 1", "REGRID spark rpm map", "DRIFT")) == "ERR no_session"
   })
 }
 

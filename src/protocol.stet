@@ -17,6 +17,7 @@ pub type Request =
   | add_points(List<OperatingPoint>)
   | clear_points
   | replay(tables: List<Name>)
+  | drift(tables: List<Name>)
   | page(skip: Size, count: Size)
 
 const max_page_size = 1_000
@@ -81,6 +82,7 @@ pub fn parse(line: [u8]) -> Request {
     ["POINTS", ..] => :add_points(parse_operating_points(words[1..]))
     ["CLEAR"] => :clear_points
     ["REPLAY", ..] => :replay(words[1..].map(parse_name))
+    ["DRIFT", ..] => :drift(words[1..].map(parse_name))
     ["PAGE", skip, count] => :page(parse_count(skip), parse_page_size(count))
     [word, ..] if commands.any(command => command == word) => fail Rejection.args
     else => fail Rejection.unknown

@@ -16,8 +16,19 @@ pub type Report {
 }
   claim every difference in @largest { difference.table < @tables.size }
 
-// Compares the named tables, or if there are none, all those that are in both versions. The report
-// keeps at most `keep` differences.
+// Compares the named tables, or if there are none, all those that are in both versions. Returns
+// those whose grids differ, in order of name.
+pub fn changed_tables(before: Calibration, after: Calibration, names: [Name]) -> List<Name> {
+  candidates = if names.is_empty() {
+    after.tables.keys().filter(name => before.tables.has(name))
+  } else {
+    Set.of(names).keys()
+  }
+
+  candidates.filter(name => before.table(name).grid != after.table(name).grid).sorted()
+}
+
+// The report keeps at most `keep` differences.
 pub fn replay(
   before: Calibration,
   after: Calibration,
@@ -27,13 +38,7 @@ pub fn replay(
 ) -> Report {
   require keep >= 1
 
-  candidates = if names.is_empty() {
-    after.tables.keys().filter(name => before.tables.has(name))
-  } else {
-    Set.of(names).keys()
-  }
-
-  tables = candidates.filter(name => before.table(name).grid != after.table(name).grid).sorted()
+  tables = changed_tables(before, after, names)
   ordered_points = points.keys().sorted()
 
   // Lookups are made in the order that breaks ties, so once `keep` differences have been found, a
