@@ -90,6 +90,28 @@ def move_and_replay(client, other):
     client.expect("OK 2", "COMMIT")
 
 
+def reshape_and_drift(client):
+    """In the end no table has a point that it began with, so DRIFT has the most to look at."""
+    client.expect("OK 2", "BEGIN")
+    for command, reason in [("INSERT", "size"), ("REMOVE", "no_point"), ("RESPACE", "size")]:
+        client.expect(f"ERR {reason}", command, "map", *range(1, 12_000))
+    client.expect(f"OK {TABLES}", "REMOVE map", *range(2000, AXIS_SIZE * 1000, 1000))
+    client.expect(f"OK {TABLES}", "INSERT map", *range(2000, AXIS_SIZE * 1000, 1000))
+    client.expect(f"OK {TABLES}", "RESPACE map", *range(1, AXIS_SIZE * 1000, 1000))
+    for i in range(TABLES):
+        client.expect("OK", f"REGRID t{i} rpm{(i + 1) % (AXES - 1)} map")
+
+    began = time.monotonic()
+    lines = [line.split() for line in client.ask("DRIFT")]
+    print(f"DRIFT took {time.monotonic() - began:.2f} s")
+    assert [line[0] for line in lines] == [line.split()[0] for line in client.ask("TABLES")]
+    # The last row is now held at the second, which is 396,650 lower, or 25 less in the smoothed t999.
+    # The new speeds cost a fraction more.
+    for table, _, load, change in lines:
+        assert (load, change) == ("63000", "-396626" if table == "t999" else "-396651"), (table, load, change)
+    client.expect("OK", "ABORT")
+
+
 def serve_others_during(request, reply):
     """Each request takes as long as thousands of lookups, so many of those have to get past it."""
     busy, other = Client(), Client()
@@ -124,7 +146,10 @@ try:
     client = Client()
     fill(client)
     move_and_replay(client, Client())
+    reshape_and_drift(client)
     serve_others_during("MOVE map 1500 1500", f"OK {TABLES}")
+    serve_others_during(f"RESPACE map {' '.join(map(str, range(AXIS_SIZE)))}", f"OK {TABLES}")
+    serve_others_during("DRIFT", sorted(f"t{i} {i % (AXES - 1)} 2000 1" for i in range(TABLES)))
     serve_others_during("CHECK", ["range t0 0 0 -2000000000"])
     serve_others_during("COMMIT", "ERR range t0 0 0 -2000000000")
     serve_others_during("REPLAY", "OK 0 0")

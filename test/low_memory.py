@@ -154,6 +154,27 @@ with serving("idle", "128M"):
     assert set(ask_all(readers, "MOVE rpm 10 11")) == {"OK 1000", "ERR full"}
     assert set(ask_all(readers, "ABORT")) == {"OK"}
 
+# A reshape needs room for its result, which here is ten times the size of the old tables.
+with serving("growth"):
+    first, *_ = clients = [Client() for _ in range(CONNECTIONS)]
+    commit_first_table(first)
+    assert add_tables(first, 999, value=1) == 999
+    first.carry_out("RESPACE map 0 1", "COMMIT")
+    for request in ["INSERT map", "RESPACE map 0 1"]:
+        request += "".join(f" {point}" for point in range(2, 64))
+        for client in clients:
+            client.carry_out("BEGIN", "SET spark * * 7")
+        replies = ask_all(clients, request)
+        assert set(replies) == {"OK 1000", "ERR full"}, replies
+        assert ask_all(clients, "SHOW spark") == ["LIST 3" if reply == "ERR full" else "LIST 65" for reply in replies]
+        assert set(ask_all(clients, "LOOKUP spark 0 0")) == {"OK 7"}
+
+        # Those that were accepted didn't take more than there was, so a small edit still fits.
+        first.expect("OK", "REGRID spark rpm map")
+        clients[replies.index("OK 1000")].carry_out("ABORT", "BEGIN")
+        clients[replies.index("ERR full")].expect("OK 1000", request)
+        assert set(ask_all(clients, "ABORT")) == {"OK"}
+
 
 def fill_every_connection(connections, axes):
     """Each client holds axes, and as much as it can of limits, points, a report and tables."""
@@ -178,6 +199,9 @@ def fill_every_connection(connections, axes):
         ("CHECK", {"LIST 0", "ERR full"}),
         ("REPLAY", {"OK 10000 100000", "ERR full"}),
         (f"MOVE {0:064} 63 64", {"OK 0", "ERR full"}),
+        (f"REMOVE {0:064} 1", {"OK 0", "ERR full"}),
+        ("REGRID spark rpm map", {"OK", "ERR full"}),
+        ("DRIFT", {"LIST 1", "ERR full"}),
     ]:
         replies = ask_all(clients, request)
         assert set(replies) <= answers, f"{request} gave {replies}"
