@@ -107,7 +107,13 @@ fn Axis.with_points(self, added: List<Point>) -> Axis {
   claim if succeeds { is_reshaped(self, result, :insert(added)) }
 
   var points = copy @points
-  for point in added {
+  for done, point in added {
+    invariant points.size == @points.size + done, are_distinct(added[..done])
+    invariant every other in added[..done] { not @points.has(other) }
+    invariant every other: Point {
+      points.has(other) == (@points.has(other) or added[..done].has(other))
+    }
+
     if points.has(point) { fail Rejection.order }
     if points.size == max_points { fail Rejection.size }
     points.insert(points.partition_point(other => other < point), point)
@@ -121,7 +127,15 @@ fn Axis.without_points(self, removed: List<Point>) -> Axis {
   claim if succeeds { is_reshaped(self, result, :remove(removed)) }
 
   var points = copy @points
-  for point in removed {
+  for done, point in removed {
+    invariant points.size == @points.size - done,
+      are_distinct(points),
+      are_distinct(removed[..done])
+    invariant every other in removed[..done] { @points.has(other) }
+    invariant every other: Point {
+      points.has(other) == (@points.has(other) and not removed[..done].has(other))
+    }
+
     _ = points.remove(points.find(point) else fail Rejection.no_point)
   }
 

@@ -46,15 +46,23 @@ proof fn blend_is_bounded(first: Int, second: Int, at: Position, low: Int, high:
   claim low * at.width <= blend(first, second, at) <= high * at.width
 }
 
-// A cell whose operating point didn't move keeps its value exactly.
-pub proof fn unmoved_cells_are_kept(before: Grid, after: Grid, row: Size, column: Size) {
+// A cell whose operating point is in both grids keeps its value exactly, even if points before it
+// were inserted or removed.
+pub proof fn unmoved_cells_are_kept(
+  before: Grid,
+  after: Grid,
+  row: Size,
+  column: Size,
+  new_row: Size,
+  new_column: Size,
+) {
   require is_resampling(before, after)
-  require row < before.rows.size, row < after.rows.size
-  require column < before.speeds.points.size, column < after.speeds.points.size
-  require after.loads.points[row] == before.loads.points[row]
-  require after.speeds.points[column] == before.speeds.points[column]
+  require row < before.rows.size, new_row < after.rows.size
+  require column < before.speeds.points.size, new_column < after.speeds.points.size
+  require after.loads.points[new_row] == before.loads.points[row]
+  require after.speeds.points[new_column] == before.speeds.points[column]
 
-  claim after.rows[row][column] == before.rows[row][column]
+  claim after.rows[new_row][new_column] == before.rows[row][column]
 
   lookup_is_exact_on_the_grid(before, row, column)
 }
