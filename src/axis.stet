@@ -174,7 +174,14 @@ pub fn grid_lines(first: Axis, second: Axis) -> List<GridLine> {
     any line in result { line.point == point }
   }
 
-  points = (first.points + second.points.filter(point => not first.points.has(point))).sorted()
+  claim every j in 0..result.size {
+    every i in 0..j { result[i].point < result[j].point }
+  }
+
+  unsorted = first.points + second.points.filter(point => not first.points.has(point))
+  prove unsorted.all_distinct(point => point)
+  proof permutation_distinct(unsorted.sorted(), unsorted, point => point)
+  points = unsorted.sorted()
   points.map(point => GridLine {
     point,
     on_first: first.locate(point),
