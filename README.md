@@ -1,5 +1,5 @@
 # Calibration server
-A TCP server for editing the lookup tables of a made-up engine controller. Tables are indexed by speed and load, and may share their axes. In a session you scale regions, smooth cells or move an axis point, which resamples every table on that axis. You can then replay operating points through the old and new versions to see what changed most. A commit is checked as a whole, and saved to disk before it's confirmed.
+A TCP server for editing the lookup tables of a made-up engine controller. Tables are indexed by speed and load, and may share their axes. In a session you scale regions, smooth cells or reshape an axis, which resamples every table on it, and you can put a table on other axes. You can then replay operating points through the old and new versions to see what changed most, or ask for each table's worst change anywhere. A commit is checked as a whole, and saved to disk before it's confirmed.
 
     stet build
     tmp/main --port 7000 --data data
@@ -81,9 +81,11 @@ Speeds and loads are integers from 0 to 65,535, and cells are signed 32-bit inte
 | `LIMIT lower upper margin` | keeps `lower` at least `margin` below `upper` at every operating point, even if their axes differ |
 | `DROP AXIS name`, `DROP TABLE name`, `DROP LIMIT lower upper` | removes a part that nothing else needs |
 
+`MOVE`, `INSERT`, `REMOVE` and `RESPACE` *reshape* an axis. They and `REGRID` resample once, so each new cell is what `LOOKUP` gave there just before.
+
 A region's `speeds` and `loads` are each `*`, one point such as `2000`, or a span such as `1500..4000` that includes its ends. The reply has the number of cells in it.
 
-| Replay | |
+| Replay and drift | |
 |-|-|
 | `POINTS speed load …` | adds operating points to the connection's set, and gives its size. `CLEAR` empties it |
 | `REPLAY [table…]` | compares the draft with the version that it began from, and replies `OK kept total`. It keeps the largest 10,000 of the lookups that differ |
@@ -96,7 +98,7 @@ A commit can be refused with one of these. src/rejection.stet explains every oth
 
 | `ERR …` | |
 |-|-|
-| `conflict axis\|table\|limit name…` | Someone else has committed a change to a part that you changed, or one of you moved an axis of a table that the other edited or made. Abort, and begin again. |
+| `conflict axis\|table\|limit name…` | Someone else has committed a change to a part that you changed, or one of you reshaped or dropped an axis of a table that the other edited or made. For a regridded table, its axes at both the start and the end of that session count. Abort, and begin again. |
 | `range table speed load value` | That cell is out of range. |
 | `slope table speed\|load speed load step` | The step to that cell from the one before it is too steep. |
 | `limit lower upper speed load excess` | The lower table is too high there, by `excess` rounded up. |
@@ -106,20 +108,21 @@ A commit can be refused with one of these. src/rejection.stet explains every oth
 Proved, for every input:
 - **Tables.** An axis always increases strictly. Every table matches its axes in size, and is on their current points.
 - **Lookups.** A lookup at a grid point returns exactly the stored integer. Any lookup is the nearest integer to the interpolation, and can't overflow.
-- **Edits.** src/effects.stet says when each edit is accepted and what it changes. It changes nothing else, so an edit to a table's cells, or a move, keeps every range, slope and limit. A refused edit leaves the draft as it was, and so does any request but an edit, `COMMIT` or `ABORT`.
+- **Edits.** src/effects.stet says when each edit is accepted and what it changes. It changes nothing else, so an edit to a table's cells, a reshape or a regrid keeps every range, slope and limit. A refused edit leaves the draft as it was, and so does any request but an edit, `COMMIT` or `ABORT`.
 - **Values.** `TABLE` and `SET` store the given values, in order. A scaled cell is the nearest integer to the exact product, and `SCALE` overflows only if one of those doesn't fit. A smoothed cell is the nearest integer to its weighted mean, and is never above the table's highest cell or below its lowest. Cells outside the region are left alone.
-- **Moves.** After a move, each cell of each table on that axis is what the old table gave at the cell's operating point. Cells that didn't move keep their values, and other tables and axes are untouched.
-- **Conflicts.** An axis, table or limit that a session has edited, or dropped and made again, counts as changed whatever commands follow. A merge that succeeds loses neither side's changes, and never joins one side's axis change with the other's edit to a table on that axis. It's refused only for that, for a part that both sides changed, for a limit on a table that the other side dropped, or for a quota.
+- **Reshapes and regrids.** A reshaped axis has just the points that were asked for, and a regridded table is on the named axes. Each cell of that table, or of each table on that axis, is what the old table gave at the cell's operating point. Cells whose points stayed keep their values, and other tables and axes are untouched.
+- **Drift.** No lookup, at any speed and load, differs between the two versions by more than the size of its table's `DRIFT` change, or at all if a compared table has no line. Each line has the real change at its speed and load, which is the largest on the two versions' points, with ties broken as above. A name is refused only if a version lacks that table.
+- **Conflicts.** An axis, table or limit that a session has edited, or dropped and made again, counts as changed whatever commands follow. A merge that succeeds loses neither side's changes, and never joins one side's axis change with the other's edit to a table that began or ended on that axis. It's refused only for that, for a change to an axis that a table records being regridded from meanwhile, for a part that both sides changed, for a limit on a table that the other side dropped, or for a quota.
 - **Commits.** Only `COMMIT` saves anything, and it isn't confirmed unless the store says that it's saved. The saved rows read back as exactly what was merged and checked. The check refuses only a calibration that breaks a range, a slope or a limit.
 - **Saved data.** Starting from an empty folder, every saved calibration keeps its ranges, slopes and limits. So no lookup in one, at any speed and load, leaves a range or passes a limit.
-- **Panics.** No index or sum in the server's own code can fail, except that counting edits, commits or a replay's differences could pass 2^63. Three `panic` calls say what's assumed: that the saved parts agree, that there are fewer than 2^63 edits, and that a limit's excess fits in 64 bits.
+- **Panics.** No index or sum in the server's own code can fail, except that counting edits, commits or a replay's differences could pass 2^63. Four `panic` calls say what's assumed: that the saved parts agree, that there are fewer than 2^63 edits, and that a limit's excess and a drift each fit in 64 bits.
 
 Where the proofs stop:
 - They start from a parsed request. They don't cover a reply's words, or which reason a refusal gives.
 - They take the store's word that it keeps the rows it's given.
 - They suppose that there's enough memory and a working disk. Without those, a valid request can be refused.
-- The merge finds others' changes by comparing the latest commit with the version that a session began from. That this shows what several commits in a row did is only tested, and NOTES.md says what it leaves out.
+- The merge finds others' changes by comparing the latest commit with the version that a session began from. That this shows what several commits in a row did is only tested, as is a table's record of the axes that it was regridded from. NOTES.md says what those leave out.
 
 Checked on every commit: the rows about to be saved agree with each other.
 
-The rest is only tested. That includes parsing and replies, that a connection hands each edit to its session, keeps the result of a move and reads from the right version, `CHECK`, the ranking of a replay, and that a commit is saved whole and survives a crash. The tests compare the server with a plain model, race sessions, simulate disk faults and cancel a replay and a move. They also run the built server with every quota full, where a long request mustn't hold up other clients, and until it's out of memory and connections.
+The rest is only tested. That includes parsing and replies, that a connection hands each edit to its session, keeps the result of a reshape or a regrid and reads from the right version, `CHECK`, the ranking of a replay, the order of `DRIFT`'s lines, and that a commit is saved whole and survives a crash. The tests compare the server with a plain model, race sessions, simulate disk faults and cancel long requests. They also run the built server with every quota full, where a long request mustn't hold up other clients, and until it's out of memory and connections.
