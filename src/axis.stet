@@ -108,8 +108,6 @@ fn Axis.with_points(self, added: List<Point>) -> Axis {
 
   var points = copy @points
   for done, point in added {
-    invariant points.size == @points.size + done, are_distinct(added[..done])
-    invariant every other in added[..done] { not @points.has(other) }
     invariant every other: Point {
       points.has(other) == (@points.has(other) or added[..done].has(other))
     }

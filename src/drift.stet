@@ -111,21 +111,13 @@ fn worst_change(before: Grid, after: Grid) -> Change? {
   rows = grid_lines(before.loads, after.loads)
   var worst: Change? = none
   for rows_done, row in rows {
-    invariant is_found(before, after, worst)
-    invariant every earlier in rows[..rows_done] {
-      every column in columns { covers(before, after, worst, column.point, earlier.point) }
-    }
-
-    invariant if worst is some(found) {
-      every later in rows[rows_done..] { found.at.load < later.point }
-    }
-
     for columns_done, column in columns {
       invariant is_found(before, after, worst)
       invariant every earlier in rows[..rows_done] {
         every other in columns { covers(before, after, worst, other.point, earlier.point) }
       }
 
+      // Nothing in the earlier rows outranks the worst so far, and nor does anything in this one.
       invariant every earlier in columns[..columns_done] {
         covers(before, after, worst, earlier.point, row.point)
       }

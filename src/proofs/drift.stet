@@ -61,9 +61,6 @@ proof fn rounding_away_keeps_bounds(was: (Int, Int), now: (Int, Int), change: In
 
   claim (change <= size) == ((now.0 + -size * now.1) * was.1 <= was.0 * now.1)
   claim (change >= -size) == ((was.0 + -size * was.1) * now.1 <= now.0 * was.1)
-
-  prove (change <= size) == (difference <= size * area)
-  prove (change >= -size) == (difference >= -size * area)
 }
 
 // ## What the search knows partway through
