@@ -173,6 +173,7 @@ fn find_regrid_clash(base: Calibration, mine: Calibration, theirs: Calibration) 
   claim (result is not none) == regrids_from_changed_axis(base, theirs, mine)
 
   for name, table in theirs.tables {
+    if base.tables.get(name) == table { continue }
     for former in table.former_axes.value {
       if base.axes.get(former.name) is some(axis) and mine.axes.get(former.name) != axis {
         is_old = base.tables.get(name) is some(was) and was.former_axes.has(former)
