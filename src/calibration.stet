@@ -235,6 +235,22 @@ fn Calibration.former_axes_after_regrid(self, table: Table, original: Table) -> 
   axes
 }
 
+// Puts a table back as it is in `base`, the version that the session began from. It gets its old
+// version too, so the merge sees no edit.
+pub fn Calibration.revert_table(edit self, base: Calibration, name: Name) {
+  proved require base.last_version <= @last_version
+
+  if not @tables.has(name) { fail Rejection.missing(:table(name)) }
+  original = base.table(name)
+  @check_unchanged(original.speed_axis, original.grid.speeds)
+  @check_unchanged(original.load_axis, original.grid.loads)
+  @tables[name] = original
+}
+
+fn Calibration.check_unchanged(self, name: Name, original: Axis) {
+  if @axis(name) != original { fail Rejection.changed(:axis(name)) }
+}
+
 pub fn Calibration.set_limit(edit self, pair: Pair, margin: Margin) {
   if not @tables.has(pair.lower) { fail Rejection.missing(:table(pair.lower)) }
   if not @tables.has(pair.upper) { fail Rejection.missing(:table(pair.upper)) }

@@ -58,6 +58,14 @@ test "a reshape, a regrid or a drift that's canceled is refused as busy, and kee
   expect client.ask("DRIFT") == "LIST 1\nspark 1000 200 7"
 }
 
+test "a revert drops a replay's pages, even if its table hasn't been edited" {
+  var client = client_with_an_edit()
+  expect client.ask("REVERT spark") == "OK"
+  expect client.ask("REPLAY") == "OK 0 0"
+  expect client.ask("REVERT spark") == "OK"
+  expect client.ask("PAGE 0 9") == "ERR no_replay"
+}
+
 test "a replay's pages outlast a refused edit, a refused replay and a repeated point" {
   var client = client_with_an_edit()
   expect client.ask("REPLAY") == "OK 1 1"

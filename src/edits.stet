@@ -20,13 +20,16 @@ pub type Edit =
   | set_slope(table: Name, along: Quantity, slope: Slope?)
   | set_limit(pair: Pair, margin: Margin)
   | drop(Part)
+  | revert(table: Name)
 
 // Returns the reply. `base` is the version that the draft began from.
 pub fn apply(edit draft: Calibration, base: Calibration, command: Edit) -> Text {
+  proved require base.last_version <= draft.last_version
+
   // A command that's refused changes nothing.
   claim if fails { identical(draft, old draft) }
-  claim succeeds == effects.is_allowed(old draft, command)
-  claim if succeeds { effects.is_carried_out(old draft, draft, command) }
+  claim succeeds == effects.is_allowed(base, old draft, command)
+  claim if succeeds { effects.is_carried_out(base, old draft, draft, command) }
   claim if succeeds { effects.gives_new_versions(old draft, draft, command) }
   claim effects.leaves_the_rest(old draft, draft, command)
 
@@ -69,6 +72,10 @@ pub fn apply(edit draft: Calibration, base: Calibration, command: Edit) -> Text 
     }
     :drop(part) => {
       draft.drop(part)
+      "OK"
+    }
+    :revert(name) => {
+      draft.revert_table(base, name)
       "OK"
     }
   }

@@ -1,5 +1,5 @@
 // What each edit has to do, as README.md describes it. None of this runs: `edits.apply` is proved
-// to meet it.
+// to meet it. `base` is the version that the session began from.
 import ./axis { is_reshaped }
 import ./calibration { Calibration }
 import ./edits { Edit }
@@ -11,7 +11,7 @@ import ./table { Table }
 
 // ## When an edit is accepted
 
-pub spec fn is_allowed(draft: Calibration, command: Edit) -> Bool {
+pub spec fn is_allowed(base: Calibration, draft: Calibration, command: Edit) -> Bool {
   match command {
     :add_axis(name, _) => not draft.axes.has(name) and draft.axes.size < 1_000
     :add_table(name, speed_axis, load_axis, values) => not draft.tables.has(name)
@@ -44,6 +44,10 @@ pub spec fn is_allowed(draft: Calibration, command: Edit) -> Bool {
     :drop(:table(name)) => draft.tables.has(name)
       and every pair, _ in draft.limits { pair.lower != name and pair.upper != name }
     :drop(:limit(pair)) => draft.limits.has(pair)
+    :revert(name) => draft.tables.has(name)
+      and base.tables.get(name) is some(original)
+      and draft.axes.get(original.speed_axis) == base.axes.get(original.speed_axis)
+      and draft.axes.get(original.load_axis) == base.axes.get(original.load_axis)
   }
 }
 
@@ -53,7 +57,12 @@ spec fn is_on_axis(table: Table, name: Name) -> Bool {
 
 // ## What it changes
 
-pub spec fn is_carried_out(before: Calibration, after: Calibration, command: Edit) -> Bool {
+pub spec fn is_carried_out(
+  base: Calibration,
+  before: Calibration,
+  after: Calibration,
+  command: Edit,
+) -> Bool {
   match command {
     :add_axis(name, axis) => after.axes.get(name) is some(added)
       and added.quantity == axis.quantity
@@ -81,6 +90,7 @@ pub spec fn is_carried_out(before: Calibration, after: Calibration, command: Edi
     :drop(:axis(name)) => not after.axes.has(name)
     :drop(:table(name)) => not after.tables.has(name)
     :drop(:limit(pair)) => not after.limits.has(pair)
+    :revert(name) => after.tables.get(name) == base.tables.get(name)
   }
 }
 
@@ -106,10 +116,16 @@ spec fn is_edited_table(was: Table, now: Table, command: Edit) -> Bool {
 // Each part that the command makes or edits gets a version that no part has had.
 pub spec fn gives_new_versions(before: Calibration, after: Calibration, command: Edit) -> Bool {
   after.last_version >= before.last_version and every part: Part {
-    if touches(before, command, part) and after.version_of(part) is some(version) {
+    if touches(before, command, part)
+        and not reverts(command, part)
+        and after.version_of(part) is some(version) {
       version > before.last_version
     }
   }
+}
+
+pub spec fn reverts(command: Edit, part: Part) -> Bool {
+  command is :revert(name) and part == :table(name)
 }
 
 // ## What it leaves alone
@@ -143,7 +159,7 @@ spec fn touches_axis(command: Edit, axis: Name) -> Bool {
 
 spec fn touches_table(draft: Calibration, command: Edit, table: Name) -> Bool {
   match command {
-    :add_table(name, _, _, _) | :drop(:table(name)) => name == table
+    :add_table(name, _, _, _) | :drop(:table(name)) | :revert(name) => name == table
     :set(name, _, _) | :scale(name, _, _) | :smooth(name, _) => name == table
     :regrid(name, _, _) | :set_range(name, _) | :set_slope(name, _, _) => name == table
     :reshape(axis, _) => draft.tables.get(table) is some(found) and is_on_axis(found, axis)

@@ -579,6 +579,168 @@ test "a refused reshape or regrid says why, and leaves nothing to commit" {
   })
 }
 
+// Commits spark and knock on the same axes, a range, a limit and a spare axis. It leaves ann with a
+// session open.
+fn set_up_to_revert() {
+  send_all("ann", [
+    "BEGIN",
+    "AXIS rpm speed 1000 2000 4000",
+    "AXIS coarse speed 1000 4000",
+    "AXIS map load 200 600",
+    "TABLE spark rpm map 100 200 300 50 120 260",
+    "TABLE knock rpm map 320",
+    "RANGE spark 0 400",
+    "LIMIT spark knock 10",
+  ])
+  expect send("ann", "COMMIT") == "OK 1"
+  expect send("ann", "BEGIN") == "OK 1"
+}
+
+const original_spark = "LIST 3\nspeeds 1000 2000 4000\nload 200 100 200 300\nload 600 50 120 260"
+
+test "a revert restores a table's cells, range and slopes, and keeps the work on others" {
+  with_server(() => {
+    set_up_to_revert()
+    send_all("ann", [
+      "SMOOTH spark * *",
+      "RANGE spark 0 500",
+      "SLOPE spark speed 1 1",
+      "SET knock * * 330",
+    ])
+    expect send("ann", "REVERT spark") == "OK"
+    expect send("ann", "SHOW spark") == original_spark
+    expect send("ann", "RULES spark") == "LIST 2\nrange 0 400\nlimit spark knock 10"
+    expect send("ann", "DRIFT") == "LIST 1\nknock 1000 200 10"
+    expect send("ann", "COMMIT") == "OK 2"
+  })
+}
+
+test "a revert takes back a regrid, drops a replay's pages and leaves nothing to commit" {
+  with_server(() => {
+    set_up_to_revert()
+    send_all("ann", ["REGRID spark coarse map", "POINTS 2000 200"])
+    expect send("ann", "REPLAY") == "OK 1 1"
+    expect send("ann", "REVERT spark") == "OK"
+    expect send("ann", "PAGE 0 1") == "ERR no_replay"
+    expect send("ann", "TABLES") == "LIST 2\nknock rpm map\nspark rpm map"
+    expect send("ann", "LOOKUP spark 2000 200") == "OK 200"
+    expect send("ann", "COMMIT") == "OK 1"
+  })
+}
+
+fn conflict_and_revert() {
+  set_up_to_revert()
+  send_all("bo", ["BEGIN", "SET spark 1000 200 90"])
+  expect send("bo", "COMMIT") == "OK 2"
+  send_all("ann", ["SET spark 1000 200 110", "SET knock * * 330"])
+  expect send("ann", "COMMIT") == "ERR conflict table spark"
+  expect send("ann", "REVERT spark") == "OK"
+}
+
+test "a revert ends a conflict, and the other's version of the table stays" {
+  with_server(() => {
+    conflict_and_revert()
+    expect send("ann", "LOOKUP spark 1000 200") == "OK 100"
+    expect send("ann", "COMMIT") == "OK 3"
+    expect send("ann", "LOOKUP spark 1000 200") == "OK 90"
+    expect send("ann", "LOOKUP knock 1000 200") == "OK 330"
+  })
+}
+
+test "an edit after a revert conflicts again, even if it changes no value" {
+  with_server(() => {
+    conflict_and_revert()
+    send_all("ann", ["SET spark 1000 200 100"])
+    expect send("ann", "COMMIT") == "ERR conflict table spark"
+  })
+}
+
+test "a reverted table doesn't conflict with any change to it or its axes, in either order" {
+  with_server(() => {
+    set_up_to_revert()
+    send_all("ann", ["REGRID spark coarse map", "REVERT spark", "AXIS air load 1 2"])
+    send_all("bo", ["BEGIN"])
+    send_all(
+      "bo",
+      each(
+        "SET spark * * 5",
+        "MOVE rpm 2000 2500",
+        "DROP AXIS coarse",
+        "DROP LIMIT spark knock\nDROP TABLE spark",
+      ).lines(),
+    )
+    shown = send("bo", "SHOW spark")
+    replies = simulate(only: [], () => tasks.map_index(2, i => send(["ann", "bo"][i], "COMMIT")))
+    expect replies.sorted() == ["OK 2", "OK 3"]
+    expect send("ann", "SHOW spark") == shown
+  })
+}
+
+test "a revert isn't committed if it breaks a limit" {
+  with_server(() => {
+    set_up_to_revert()
+    send_all("ann", ["SET knock * * 400", "SET spark 4000 200 380", "LIMIT spark knock 20"])
+    expect send("ann", "CHECK") == "LIST 0"
+    expect send("ann", "REVERT knock") == "OK"
+    expect send("ann", "COMMIT") == "ERR limit spark knock 4000 200 80"
+  })
+}
+
+test "a dropped table can be reverted once it's made again, and its limit stays dropped" {
+  with_server(() => {
+    set_up_to_revert()
+    send_all("ann", ["DROP LIMIT spark knock", "DROP TABLE spark"])
+    expect send("ann", "REVERT spark") == "ERR missing table spark"
+    send_all("ann", ["TABLE spark coarse map 7"])
+    expect send("ann", "REVERT spark") == "OK"
+    expect send("ann", "LOOKUP spark 2000 200") == "OK 200"
+    expect send("ann", "RULES spark") == "LIST 1\nrange 0 400"
+  })
+}
+
+test "a revert isn't an edit, and needs a session and one table that it began with" {
+  with_server(() => {
+    set_up_to_revert()
+    expect send("ann", "REVERT knock") == "OK"
+    expect send("ann", "COMMIT") == "OK 1"
+    expect send("ann", "REVERT knock") == "ERR no_session"
+    send_all("ann", ["BEGIN", "TABLE fuel rpm map 0"])
+    expect send("ann", "REVERT fuel") == "ERR missing table fuel"
+    expect send("ann", each("REVERT", "REVERT spark knock")) == "ERR args"
+  })
+}
+
+test "a revert is refused, and changes nothing, if one of the table's old axes is gone or differs" {
+  with_server(() => {
+    set_up_to_revert()
+    drop_rpm = "REGRID spark coarse map\nREGRID knock coarse map\nDROP AXIS rpm"
+    (requests, reason) = each(
+      ("MOVE rpm 2000 2500", "changed axis rpm"),
+      ("INSERT map 400", "changed axis map"),
+      ("REGRID spark coarse map\nREMOVE rpm 2000", "changed axis rpm"),
+      (drop_rpm, "missing axis rpm"),
+      ("{drop_rpm}\nAXIS rpm speed 1000 3000 4000", "changed axis rpm"),
+      ("{drop_rpm}\nAXIS rpm load 1000 2000 4000", "changed axis rpm"),
+    )
+    send_all("ann", requests.lines())
+    send_all("ann", ["SET spark * * 7", "REPLAY"])
+    before = view("ann")
+    expect send("ann", "REVERT spark") == "ERR {reason}"
+    expect view("ann") == before
+    expect send("ann", "PAGE 0 1") == "LIST 0"
+  })
+}
+
+test "a revert keeps a change to an axis that its table was on only partway through" {
+  with_server(() => {
+    set_up_to_revert()
+    send_all("ann", ["REGRID spark coarse map", "INSERT coarse 3000", "REVERT spark"])
+    send_all("bo", ["BEGIN", "SET spark * * 5", "COMMIT"])
+    expect send("ann", "COMMIT") == "OK 3"
+    expect send("bo", "AXES").contains("coarse speed 1000 3000 4000")
+  })
+}
+
 test "a session lasts through a long pause, but not through an hour's" {
   with_server(() => {
     send_all("ann", ["BEGIN"])

@@ -25,7 +25,7 @@ const max_page_size = 1_000
 const commands: List<Text> = [
   "AXES", "TABLES", "SHOW", "LOOKUP", "BEGIN", "COMMIT", "ABORT", "AXIS", "TABLE", "SET", "SCALE",
   "SMOOTH", "MOVE", "RANGE", "SLOPE", "LIMIT", "DROP", "CLEAR", "PAGE", "RULES", "CHECK",
-  "INSERT", "REMOVE", "RESPACE", "REGRID",
+  "INSERT", "REMOVE", "RESPACE", "REGRID", "REVERT",
 ]
 
 pub fn parse(line: [u8]) -> Request {
@@ -79,6 +79,7 @@ pub fn parse(line: [u8]) -> Request {
     ["DROP", "AXIS", name] => :change(:drop(:axis(parse_name(name))))
     ["DROP", "TABLE", name] => :change(:drop(:table(parse_name(name))))
     ["DROP", "LIMIT", lower, upper] => :change(:drop(:limit(parse_pair(lower, upper))))
+    ["REVERT", table] => :change(:revert(parse_name(table)))
     ["POINTS", ..] => :add_points(parse_operating_points(words[1..]))
     ["CLEAR"] => :clear_points
     ["REPLAY", ..] => :replay(words[1..].map(parse_name))

@@ -28,6 +28,9 @@ test refusal {
   "REGRID a rpm"                     => "args"
   "REGRID a rpm map air"             => "args"
   "REGRID a rpm a/b"                 => "bad"
+  "REVERT"                           => "args"
+  "REVERT a b"                       => "args"
+  "REVERT a/b"                       => "bad"
   "RANGE a 2 1"                      => "order"
   "SLOPE a speed 1 0"                => "bad"
   "SLOPE a load -1 5"                => "bad"

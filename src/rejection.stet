@@ -24,6 +24,7 @@ pub type Rejection =
   | exists(Part)        // That name is taken.
   | missing(Part)       // Nothing has that name.
   | in_use(Part)        // This part needs the one that was to be dropped.
+  | changed(Part)       // The session has changed an axis that the reverted table would need.
   | conflict(Part)      // Another commit has changed this part, or one that it depends on.
   | unsound(Violation)  // The commit would break a rule.
   | no_session          // The command needs a session, and none is open.
@@ -64,6 +65,7 @@ pub fn Rejection.words(self) -> Text {
     :exists(part) => "exists {part.words()}"
     :missing(part) => "missing {part.words()}"
     :in_use(part) => "in_use {part.words()}"
+    :changed(part) => "changed {part.words()}"
     :conflict(part) => "conflict {part.words()}"
     :unsound(violation) => violation.words()
     :no_session => "no_session"

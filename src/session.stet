@@ -1,7 +1,7 @@
 // A client's edits, from BEGIN until they're committed.
 import ./calibration { Calibration }
 import ./edits { Edit }
-import ./effects { touches }
+import ./effects { reverts, touches }
 import ./rejection { Part }
 import ./replay { Report }
 
@@ -13,16 +13,20 @@ pub type Session {
   pub readonly report: Frozen<Report>? = none,
 }
   claim @base.last_version <= @draft.last_version
-  // No later command can make an edited part look unedited.
+  // No later command can make an edited part look unedited, unless it's a table that's put back.
   claim every method {
     identical(@base, old @base) and every part: Part {
-      if (old self).has_edited(part) { @has_edited(part) }
+      if (old self).has_edited(part) { @has_edited(part) or @is_original_table(part) }
     }
   }
 
 // The draft has no such part, or has one that's newer than any in the base.
 pub spec fn Session.has_edited(self, part: Part) -> Bool {
   @draft.version_of(part) is not some(version) or version > @base.last_version
+}
+
+pub spec fn Session.is_original_table(self, part: Part) -> Bool {
+  part is :table(name) and @draft.tables.get(name) == @base.tables.get(name)
 }
 
 // The merge finds a session's edits by comparing its draft with its base, and so it misses none.
@@ -47,9 +51,14 @@ pub fn Session.new(committed: Calibration) -> Session {
 // Returns the reply.
 pub fn Session.apply(edit self, command: Edit) -> Text {
   claim if fails { identical(self, old self) }
+
+  // Only a REVERT takes an edit back, and only for its own table.
   claim if succeeds {
     every part: Part {
-      if touches(old @draft, command, part) { @has_edited(part) }
+      if not reverts(command, part)
+          and ((old self).has_edited(part) or touches(old @draft, command, part)) {
+        @has_edited(part)
+      }
     }
   }
 
