@@ -235,20 +235,27 @@ fn Calibration.former_axes_after_regrid(self, table: Table, original: Table) -> 
   axes
 }
 
-// Puts a table back as it is in `base`, the version that the session began from. It gets its old
-// version too, so the merge sees no edit.
+// Puts a table back as it is in `base`, the version that the session began from.
 pub fn Calibration.revert_table(edit self, base: Calibration, name: Name) {
   proved require base.last_version <= @last_version
 
   if not @tables.has(name) { fail Rejection.missing(:table(name)) }
   original = base.table(name)
-  @check_unchanged(original.speed_axis, original.grid.speeds)
-  @check_unchanged(original.load_axis, original.grid.loads)
-  @tables[name] = original
+  speeds = @axis_matching(original.speed_axis, original.grid.speeds)
+  loads = @axis_matching(original.load_axis, original.grid.loads)
+  if is_on_axes(original, @axes) {
+    @tables[name] = original  // It has its old version too, so the merge sees no edit.
+  } else {
+    // An axis was edited and has its old points again. That edit stands, and covers its tables.
+    @update_table(name, Table { ..original.value, grid: original.grid.with_axes(speeds, loads) })
+  }
 }
 
-fn Calibration.check_unchanged(self, name: Name, original: Axis) {
-  if @axis(name) != original { fail Rejection.changed(:axis(name)) }
+// Returns the named axis, if at most its version differs from the original's.
+fn Calibration.axis_matching(self, name: Name, original: Axis) -> Axis {
+  axis = @axis(name)
+  if axis != original.with_version(axis.version) { fail Rejection.changed(:axis(name)) }
+  axis
 }
 
 pub fn Calibration.set_limit(edit self, pair: Pair, margin: Margin) {

@@ -1,6 +1,6 @@
 // What each edit has to do, as README.md describes it. None of this runs: `edits.apply` is proved
 // to meet it. `base` is the version that the session began from.
-import ./axis { is_reshaped }
+import ./axis { Axis, is_reshaped }
 import ./calibration { Calibration }
 import ./edits { Edit }
 import ./grid { is_resampling }
@@ -46,13 +46,19 @@ pub spec fn is_allowed(base: Calibration, draft: Calibration, command: Edit) -> 
     :drop(:limit(pair)) => draft.limits.has(pair)
     :revert(name) => draft.tables.has(name)
       and base.tables.get(name) is some(original)
-      and draft.axes.get(original.speed_axis) == base.axes.get(original.speed_axis)
-      and draft.axes.get(original.load_axis) == base.axes.get(original.load_axis)
+      and draft.axes.get(original.speed_axis) is some(speeds)
+      and are_alike(speeds, original.grid.speeds)
+      and draft.axes.get(original.load_axis) is some(loads)
+      and are_alike(loads, original.grid.loads)
   }
 }
 
 spec fn is_on_axis(table: Table, name: Name) -> Bool {
   table.speed_axis == name or table.load_axis == name
+}
+
+spec fn are_alike(first: Axis, second: Axis) -> Bool {
+  first.quantity == second.quantity and first.points == second.points
 }
 
 // ## What it changes
@@ -90,7 +96,19 @@ pub spec fn is_carried_out(
     :drop(:axis(name)) => not after.axes.has(name)
     :drop(:table(name)) => not after.tables.has(name)
     :drop(:limit(pair)) => not after.limits.has(pair)
-    :revert(name) => after.tables.get(name) == base.tables.get(name)
+    :revert(name) => base.tables.get(name) is some(original)
+      and after.tables.get(name) is some(now)
+      and now == Table { ..original.value, grid: now.grid, version: now.version }
+      and now.grid.rows == original.grid.rows
+      and are_alike(now.grid.speeds, original.grid.speeds)
+      and are_alike(now.grid.loads, original.grid.loads)
+      // The merge sees no edit to it, unless one to an axis still stands.
+      and if before.axes.get(original.speed_axis) == base.axes.get(original.speed_axis)
+          and before.axes.get(original.load_axis) == base.axes.get(original.load_axis) {
+            now == original
+          } else {
+            now.version > before.last_version
+          }
   }
 }
 
@@ -113,7 +131,8 @@ spec fn is_edited_table(was: Table, now: Table, command: Edit) -> Bool {
   }
 }
 
-// Each part that the command makes or edits gets a version that no part has had.
+// Each part that the command makes or edits gets a version that no part has had. A reverted table's
+// is given above.
 pub spec fn gives_new_versions(before: Calibration, after: Calibration, command: Edit) -> Bool {
   after.last_version >= before.last_version and every part: Part {
     if touches(before, command, part)

@@ -71,6 +71,13 @@ pub inline fn Grid.filled_by(speeds: Axis, loads: Axis, value: fn(Size, Size) ->
   Grid { speeds, loads, rows }
 }
 
+// Returns the same cells on other versions of their axes.
+pub fn Grid.with_axes(self, take speeds: Axis, take loads: Axis) -> Grid {
+  require speeds.points == @speeds.points, loads.points == @loads.points
+
+  Grid { ..self, speeds, loads }
+}
+
 pub fn Grid.operating_point(self, row: Size, column: Size) -> OperatingPoint {
   require row < @loads.points.size, column < @speeds.points.size
 

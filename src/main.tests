@@ -731,6 +731,42 @@ test "a revert is refused, and changes nothing, if one of the table's old axes i
   })
 }
 
+// Each of these leaves rpm with the points that it began with.
+const round_trips: List<Text> = [
+  "MOVE rpm 2000 2500\nMOVE rpm 2500 2000",
+  "REMOVE rpm 2000\nRESPACE rpm 1000 2000 4000",
+  "REGRID spark coarse map\nREGRID knock coarse map\nDROP AXIS rpm\nAXIS rpm speed 1000 2000 4000",
+]
+
+test "once an axis has its old points again, a revert restores what resampling lost" {
+  with_server(() => {
+    set_up_to_revert()
+    send_all("ann", round_trips[each(0..round_trips.size)].lines())
+    send_all("ann", ["RANGE spark 0 500"])
+    expect send("ann", "SHOW spark") != original_spark
+    expect send("ann", "REVERT spark") == "OK"
+    expect send("ann", "DRIFT") == "LIST 0"
+    expect send("ann", "COMMIT") == "OK 2"
+
+    power_loss()
+    start([])
+    expect send("bo", "SHOW spark") == original_spark
+    expect send("bo", "RULES spark") == "LIST 2\nrange 0 400\nlimit spark knock 10"
+  })
+}
+
+test "a revert doesn't hide an axis change from an edit to its table, whichever is committed first" {
+  with_server(() => {
+    set_up_to_revert()
+    send_all("ann", round_trips[each(0..round_trips.size)].lines())
+    send_all("ann", ["REVERT spark"])
+    send_all("bo", ["BEGIN", each("SET spark * * 5", "REGRID spark coarse map")])
+    (first, second) = each(("ann", "bo"), ("bo", "ann"))
+    expect send(first, "COMMIT") == "OK 2"
+    expect send(second, "COMMIT") == "ERR conflict table spark"
+  })
+}
+
 test "a revert keeps a change to an axis that its table was on only partway through" {
   with_server(() => {
     set_up_to_revert()
