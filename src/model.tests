@@ -44,6 +44,7 @@ type Action =
   | slope(table: Int, rise: Int)
   | limit(margin: Int)
   | remake(table: Int)  // Drops the limit and the table, and makes them again as they were.
+  | revert(table: Int)
 
 // ## The model
 
@@ -145,8 +146,22 @@ fn Work.act(edit self, action: Action) -> Text? {
       @resample(table, was)
       @regridded.add(table)
     }
+    :revert(table) => return @revert(table)
   }
 
+  none
+}
+
+fn Work.revert(edit self, table: Int) -> Text? {
+  axes = @base.axes_of(table).map(use => use.axis)
+  for axis in axes {
+    if @draft.axes[axis] != @base.axes[axis] { return "changed axis a{axis}" }
+  }
+
+  @draft.sheets[table] = @base.sheets[table]
+  @remade.swap_remove(table)
+  @regridded.swap_remove(table)
+  if not axes.any(axis => @touched.has("axis {axis}")) { @touched.swap_remove("table {table}") }
   none
 }
 
@@ -282,6 +297,7 @@ fn Version.request(self, action: Action) -> Text {
     :limit(margin) => "LIMIT t0 t2 {margin}"
     :remake(table) =>
       "DROP LIMIT t0 t2\nDROP TABLE t{table}\n{@definition(table)}\nLIMIT t0 t2 {@margin}"
+    :revert(table) => "REVERT t{table}"
   }
 }
 
@@ -329,10 +345,10 @@ fn set_up() -> Version {
   version
 }
 
-fn random_action(edit rng: random.Rng, draft: Version) -> Action {
+fn random_action(edit rng: random.Rng, base: Version, draft: Version) -> Action {
   (which, axis) = (rng.below(3), rng.below(4))
   points = draft.axes[axis]
-  match rng.below(19) {
+  match rng.below(24) {
     0..=2 => :set(which, rng.below(draft.sheets[which].cells.size), rng.below(41) - 20)
     3 => :scale(which, 50 + rng.below(101))
     4 => :smooth(which)
@@ -344,6 +360,8 @@ fn random_action(edit rng: random.Rng, draft: Version) -> Action {
     11 => :remove(axis, List.filled_by(1 + rng.below(2), _ => points[rng.below(points.size)]))
     12 => :respace(axis, List.filled_by(1 + rng.below(4), _ => Int(rng.below(10))).sorted())
     13..=15 => :regrid(which, rng.below(2), 2 + rng.below(2))
+    16..=19 => :revert(which)
+    20 => :respace(axis, base.axes[axis])
     else => :move(axis, rng.below(points.size), rng.below(10))
   }
 }
@@ -384,7 +402,7 @@ test "the server agrees with a plain model" (seed: u32) {
           expect_to_see(client, committed)
         }
         else => {
-          action = random_action(edit rng, work.draft)
+          action = random_action(edit rng, work.base, work.draft)
           reply = send(client, work.draft.request(action))
           expect if work.act(action) is some(reason) {
             reply == "ERR {reason}\n"
