@@ -27,7 +27,7 @@ pub type Calibration {
   claim has_versions_up_to(@last_version, @axes, @tables, @limits)
   claim @axes.size <= max_axes, @tables.size <= max_tables, @limits.size <= max_limits
 
-fn is_on_axes(table: Table, axes: Map<Name, Axis>) -> Bool {
+pub fn is_on_axes(table: Table, axes: Map<Name, Axis>) -> Bool {
   axes.get(table.speed_axis) == table.grid.speeds and axes.get(table.load_axis) == table.grid.loads
 }
 

@@ -71,7 +71,11 @@ pub fn Client.respond(edit self, request: Request) -> Text {
     }
     :change(command) => {
       edit session = @session else fail Rejection.no_session
-      if command is not :drop(_) and not config.has_memory_for_growth() { fail Rejection.full }
+      if edits.needs_memory(session.draft, session.base, command)
+          and not config.has_memory_for_growth() {
+        fail Rejection.full
+      }
+
       session.apply(command)
     }
     :check => {

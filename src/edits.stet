@@ -1,6 +1,6 @@
 // The commands that change a calibration.
 import ./axis { Axis, Quantity, Reshape }
-import ./calibration { Calibration }
+import ./calibration { Calibration, is_on_axes }
 import ./effects
 import ./grid { Grid }
 import ./numbers { Cell, Margin, Name, Pair }
@@ -78,6 +78,16 @@ pub fn apply(edit draft: Calibration, base: Calibration, command: Edit) -> Text 
       draft.revert_table(base, name)
       "OK"
     }
+  }
+}
+
+// A revert shares its table with the base, unless it has to copy it onto an edited axis.
+pub fn needs_memory(draft: Calibration, base: Calibration, command: Edit) -> Bool {
+  match command {
+    :drop(_) => false
+    :revert(name) =>
+      base.tables.get(name) is some(original) and not is_on_axes(original, draft.axes)
+    else => true
   }
 }
 

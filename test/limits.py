@@ -112,6 +112,26 @@ def reshape_and_drift(client):
     client.expect("OK", "ABORT")
 
 
+def revert_every_table(client):
+    client.expect("OK 2", "BEGIN")
+    loads = client.ask("AXES")[0].split()[2:]
+    client.expect(f"OK {TABLES}", "RESPACE map 0 1")
+    client.expect("ERR changed axis map", "REVERT t0")
+    client.expect(f"OK {TABLES}", "RESPACE map", *loads)
+    began = time.monotonic()
+    for i in range(TABLES):
+        client.expect("OK", f"REVERT t{i}")
+    print(f"{TABLES} REVERTs took {time.monotonic() - began:.2f} s")
+    client.expect([], "DRIFT")
+    client.expect("OK", "ABORT")
+
+    client.expect("OK 2", "BEGIN")
+    for i in range(TABLES):
+        client.expect("OK 4096", f"SET t{i} * * 0")
+        client.expect("OK", f"REVERT t{i}")
+    client.expect("OK 2", "COMMIT")
+
+
 def serve_others_during(request, reply):
     """Each request takes as long as thousands of lookups, so many of those have to get past it."""
     busy, other = Client(), Client()
@@ -147,6 +167,7 @@ try:
     fill(client)
     move_and_replay(client, Client())
     reshape_and_drift(client)
+    revert_every_table(client)
     serve_others_during("MOVE map 1500 1500", f"OK {TABLES}")
     serve_others_during(f"RESPACE map {' '.join(map(str, range(AXIS_SIZE)))}", f"OK {TABLES}")
     serve_others_during("DRIFT", sorted(f"t{i} {i % (AXES - 1)} 2000 1" for i in range(TABLES)))

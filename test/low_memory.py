@@ -100,6 +100,7 @@ with serving("refusals"):
     small.expect("OK 1", "BEGIN")
     small.expect("OK 4096", "SET spark * * 2000000000")
     assert add_tables(large, TABLES) == TABLES
+    large.expect("OK 4096", "SET spark * * 9")
     assert add_tables(hog, 999) == 999
     assert 200 < add_tables(last_hog, 999) < 999
 
@@ -108,6 +109,10 @@ with serving("refusals"):
     large.expect("ERR full", "POINTS 1 1")
     large.expect("ERR unsaved", "COMMIT")
     small.expect("OK 2000000000", "LOOKUP spark 0 0")
+
+    # A revert adds none.
+    large.expect("OK", "REVERT spark")
+    large.expect("OK 1", "LOOKUP spark 0 0")
 
     # Drops go on too. These make room for a small edit, but not for resampling many tables.
     for i in range(200):
@@ -174,6 +179,24 @@ with serving("growth"):
         clients[replies.index("OK 1000")].carry_out("ABORT", "BEGIN")
         clients[replies.index("ERR full")].expect("OK 1000", request)
         assert set(ask_all(clients, "ABORT")) == {"OK"}
+
+# A revert onto an edited axis copies its table, so it needs room.
+with serving("reverts"):
+    first, *_ = clients = [Client() for _ in range(CONNECTIONS)]
+    commit_first_table(first)
+    assert add_tables(first, 999, value=1) == 999
+    first.expect("OK 2", "COMMIT")
+    replies = set()
+    for client in clients:
+        client.carry_out("BEGIN", "SET spark * * 7", "RESPACE map 0 1", "AXIS small load 0 1")
+        client.carry_out("REGRID spark rpm small", *(f"REGRID t{i} rpm small" for i in range(999)))
+        client.expect("OK 0", "RESPACE map", *range(0, 640, 10))
+    for client in clients:
+        for i in range(999):
+            replies.add(reply := client.ask(f"REVERT t{i}"))
+        client.expect("LIST 65" if reply == "OK" else "LIST 3", "SHOW t998")
+    assert replies == {"OK", "ERR full"}, replies
+    assert set(ask_all(clients, "LOOKUP spark 0 0")) == {"OK 7"}
 
 
 def fill_every_connection(connections, axes):
