@@ -2,6 +2,7 @@
 import ./calibration { Calibration }
 import ./edits { Edit }
 import ./effects { reverts, touches }
+import ./numbers { Name, Point }
 import ./rejection { Part }
 import ./replay { Report }
 
@@ -61,6 +62,28 @@ pub fn Session.apply(edit self, command: Edit) -> Text {
       }
     }
   }
+
+  // After a REVERT, every lookup in its table gives what it gave at BEGIN.
+  claim if succeeds and command is :revert(name) {
+    @base.tables.get(name) is some(original)
+      and @draft.tables.get(name) is some(now)
+      and every speed: Point {
+        every load: Point {
+          now.grid.lookup(speed, load) == original.grid.lookup(speed, load)
+        }
+      }
+  }
+
+  // It loses no work on anything else.
+  claim if command is :revert(name) {
+    identical(@draft.axes, old @draft.axes)
+      and identical(@draft.limits, old @draft.limits)
+      and every other: Name {
+        other == name or @draft.tables.get(other) == (old @draft.tables).get(other)
+      }
+  }
+
+  claim if succeeds { @report is none }
 
   reply = edits.apply(edit @draft, @base, command)
   @report = none
