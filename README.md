@@ -1,5 +1,5 @@
 # Calibration server
-A TCP server for editing the lookup tables of a made-up engine controller. Tables are indexed by speed and load, and may share their axes. In a session you scale regions, smooth cells or reshape an axis, which resamples every table on it, and you can put a table on other axes. You can then replay operating points through the old and new versions to see what changed most, or ask for each table's worst change anywhere. A commit is checked as a whole, and saved to disk before it's confirmed.
+A TCP server for editing the lookup tables of a made-up engine controller. Tables are indexed by speed and load, and may share their axes. In a session you scale regions, smooth cells or reshape an axis, which resamples every table on it, and you can put a table on other axes. You can then replay operating points through the old and new versions to see what changed most, or ask for each table's worst change anywhere, and take back one table's edits. A commit is checked as a whole, and saved to disk before it's confirmed.
 
     stet build
     tmp/main --port 7000 --data data
@@ -80,8 +80,11 @@ Speeds and loads are integers from 0 to 65,535, and cells are signed 32-bit inte
 | `SLOPE table speed\|load rise run` | allows a change of at most `rise`, up or down, for each `run` units of that axis. `none` in place of the numbers removes it |
 | `LIMIT lower upper margin` | keeps `lower` at least `margin` below `upper` at every operating point, even if their axes differ |
 | `DROP AXIS name`, `DROP TABLE name`, `DROP LIMIT lower upper` | removes a part that nothing else needs |
+| `REVERT table` | puts a table back on the axes that it had at `BEGIN`, with the cells, range and slopes that it had then |
 
 `MOVE`, `INSERT`, `REMOVE` and `RESPACE` *reshape* an axis. They and `REGRID` resample once, so each new cell is what `LOOKUP` gave there just before.
+
+A reverted table counts as not edited, so you can commit the rest of your work even if someone else has changed it. `REVERT` changes no other table, and no axis or limit. So if you've reshaped, remade or dropped one of the table's original axes, it gets `ERR changed axis name` or `ERR missing axis name` until that axis is as it was, as after a `RESPACE` to its old points. The axis and its tables then still count as edited.
 
 A region's `speeds` and `loads` are each `*`, one point such as `2000`, or a span such as `1500..4000` that includes its ends. The reply has the number of cells in it.
 
@@ -98,7 +101,7 @@ A commit can be refused with one of these. src/rejection.stet explains every oth
 
 | `ERR …` | |
 |-|-|
-| `conflict axis\|table\|limit name…` | Someone else has committed a change to a part that you changed, or one of you reshaped or dropped an axis of a table that the other edited or made. For a regridded table, its axes at both the start and the end of that session count. Abort, and begin again. |
+| `conflict axis\|table\|limit name…` | Someone else has committed a change to a part that you changed, or one of you reshaped or dropped an axis of a table that the other edited or made. For a regridded table, its axes at both the start and the end of that session count. If only your edits to a table clash, `REVERT` it and commit the rest. Otherwise abort, and begin again. |
 | `range table speed load value` | That cell is out of range. |
 | `slope table speed\|load speed load step` | The step to that cell from the one before it is too steep. |
 | `limit lower upper speed load excess` | The lower table is too high there, by `excess` rounded up. |
@@ -111,8 +114,9 @@ Proved, for every input:
 - **Edits.** src/effects.stet says when each edit is accepted and what it changes. It changes nothing else, so an edit to a table's cells, a reshape or a regrid keeps every range, slope and limit. A refused edit leaves the draft as it was, and so does any request but an edit, `COMMIT` or `ABORT`.
 - **Values.** `TABLE` and `SET` store the given values, in order. A scaled cell is the nearest integer to the exact product, and `SCALE` overflows only if one of those doesn't fit. A smoothed cell is the nearest integer to its weighted mean, and is never above the table's highest cell or below its lowest. Cells outside the region are left alone.
 - **Reshapes and regrids.** A reshaped axis has just the points that were asked for, and a regridded table is on the named axes. Each cell of that table, or of each table on that axis, is what the old table gave at the cell's operating point. Cells whose points stayed keep their values, and other tables and axes are untouched.
+- **Reverts.** After an accepted `REVERT`, the table has the axes, cells, range and slopes that it had at `BEGIN`, and every lookup in it gives what it gave then. No other table, and no axis or limit, changes. Unless the session has edited one of those axes, the merge sees no change to the table. It's refused only if a version lacks the table, or one of those axes is gone or has other points or another quantity.
 - **Drift.** No lookup, at any speed and load, differs between the two versions by more than the size of its table's `DRIFT` change, or at all if a compared table has no line. Each line has the real change at its speed and load, which is the largest on the two versions' points, with ties broken as above. A name is refused only if a version lacks that table.
-- **Conflicts.** An axis, table or limit that a session has edited, or dropped and made again, counts as changed whatever commands follow. A merge that succeeds loses neither side's changes, and never joins one side's axis change with the other's edit to a table that began or ended on that axis. It's refused only for that, for a change to an axis that a table records being regridded from meanwhile, for a part that both sides changed, for a limit on a table that the other side dropped, or for a quota.
+- **Conflicts.** An axis, table or limit that a session has edited, or dropped and made again, counts as changed whatever commands follow, other than a `REVERT` of that table. A merge that succeeds loses neither side's changes, and never joins one side's axis change with the other's edit to a table that began or ended on that axis. It's refused only for that, for a change to an axis that a table records being regridded from meanwhile, for a part that both sides changed, for a limit on a table that the other side dropped, or for a quota.
 - **Commits.** Only `COMMIT` saves anything, and it isn't confirmed unless the store says that it's saved. The saved rows read back as exactly what was merged and checked. The check refuses only a calibration that breaks a range, a slope or a limit.
 - **Saved data.** Starting from an empty folder, every saved calibration keeps its ranges, slopes and limits. So no lookup in one, at any speed and load, leaves a range or passes a limit.
 - **Panics.** No index or sum in the server's own code can fail, except that counting edits, commits or a replay's differences could pass 2^63. Four `panic` calls say what's assumed: that the saved parts agree, that there are fewer than 2^63 edits, and that a limit's excess and a drift each fit in 64 bits.
