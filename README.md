@@ -111,22 +111,28 @@ A commit can be refused with one of these. src/rejection.stet explains every oth
 Proved, for every input:
 - **Tables.** An axis always increases strictly. Every table matches its axes in size, and is on their current points.
 - **Lookups.** A lookup at a grid point returns exactly the stored integer. Any lookup is the nearest integer to the interpolation, and can't overflow.
-- **Edits.** src/effects.stet says when each edit is accepted and what it changes. It changes nothing else, so an edit to a table's cells, a reshape or a regrid keeps every range, slope and limit. A refused edit leaves the draft as it was, and so does any request but an edit, `COMMIT` or `ABORT`.
+- **Edits.** src/effects.stet says when each edit is accepted and what it changes. It changes nothing else. An edit to a table's cells, a reshape or a regrid leaves every range, slope and limit in place, though the draft may then break one, and so be refused at `COMMIT`. A refused edit leaves the draft as it was, and so does any request but an edit, `COMMIT` or `ABORT`.
 - **Values.** `TABLE` and `SET` store the given values, in order. A scaled cell is the nearest integer to the exact product, and `SCALE` overflows only if one of those doesn't fit. A smoothed cell is the nearest integer to its weighted mean, and is never above the table's highest cell or below its lowest. Cells outside the region are left alone.
 - **Reshapes and regrids.** A reshaped axis has just the points that were asked for, and a regridded table is on the named axes. Each cell of that table, or of each table on that axis, is what the old table gave at the cell's operating point. Cells whose points stayed keep their values, and other tables and axes are untouched.
-- **Reverts.** After an accepted `REVERT`, the table has the axes, cells, range and slopes that it had at `BEGIN`, and every lookup in it gives what it gave then. No other table, and no axis or limit, changes. Unless the session has edited one of those axes, the merge sees no change to the table. It's refused only if a version lacks the table, or one of those axes is gone or has other points or another quantity.
-- **Drift.** No lookup, at any speed and load, differs between the two versions by more than the size of its table's `DRIFT` change, or at all if a compared table has no line. Each line has the real change at its speed and load, which is the largest on the two versions' points, with ties broken as above. A name is refused only if a version lacks that table.
-- **Conflicts.** An axis, table or limit that a session has edited, or dropped and made again, counts as changed whatever commands follow, other than a `REVERT` of that table. A merge that succeeds loses neither side's changes, and never joins one side's axis change with the other's edit to a table that began or ended on that axis. It's refused only for that, for a change to an axis that a table records being regridded from meanwhile, for a part that both sides changed, for a limit on a table that the other side dropped, or for a quota.
+- **Reverts.** After an accepted `REVERT`, the table has the axes, cells, range and slopes that it had at `BEGIN`, and every lookup in it gives what it gave then. No other table, and no axis or limit, changes. The table counts as not edited, unless the session has edited one of its original axes. `REVERT` is refused only if the table is missing now or was at `BEGIN`, or if one of those axes is gone, has other points or has switched between speed and load.
+- **Drift.** `DRIFT` compares the named tables, or else all that exist both now and at `BEGIN`, so it says nothing of a new or dropped one. No lookup in a compared table has changed by more than the size of the change in its line, or at all if it has no line. Each line has the real change at its speed and load, which is the largest on the two versions' points, with ties broken as above. A name is refused only if a version lacks that table.
+- **Conflicts.** An axis, table or limit that a session has edited, or dropped and made again, counts as changed. Only reverting that table, or dropping a part that's new in this session, undoes that. A commit loses neither your changes nor others', and never joins one side's axis change with the other's edit to a table that began or ended on that axis. Your changes and theirs are merged unless:
+  - both sides changed the same axis, table or limit;
+  - one side changed an axis, and the other made or edited a table on it;
+  - you changed an axis, and a table records that others have since regridded it from there;
+  - one side set a limit on a table that the other dropped; or
+  - together they'd pass a quota.
 - **Commits.** Only `COMMIT` saves anything, and it isn't confirmed unless the store says that it's saved. The saved rows read back as exactly what was merged and checked. The check refuses only a calibration that breaks a range, a slope or a limit.
-- **Saved data.** Starting from an empty folder, every saved calibration keeps its ranges, slopes and limits. So no lookup in one, at any speed and load, leaves a range or passes a limit.
+- **Saved data.** Starting from an empty folder, every saved calibration obeys its ranges, slopes and limits. So no lookup in one, at any speed and load, breaks a range or a limit.
 - **Panics.** No index or sum in the server's own code can fail, except that counting edits, commits or a replay's differences could pass 2^63. Four `panic` calls say what's assumed: that the saved parts agree, that there are fewer than 2^63 edits, and that a limit's excess and a drift each fit in 64 bits.
 
 Where the proofs stop:
-- They start from a parsed request. They don't cover a reply's words, or which reason a refusal gives.
+- They don't cover parsing, a reply's words and numbers, or which reason and place a refusal gives.
+- They cover the work behind each command, but not all of the code that calls it. It's only tested that `BEGIN` starts from the latest commit, that `LOOKUP` and `DRIFT` are given the right version and arguments, and that each edit reaches your draft and stays there.
 - They take the store's word that it keeps the rows it's given.
 - They suppose that there's enough memory and a working disk. Without those, a valid request can be refused.
-- The merge finds others' changes by comparing the latest commit with the version that a session began from. That this shows what several commits in a row did is only tested, as is a table's record of the axes that it was regridded from. NOTES.md says what those leave out.
+- A commit finds others' changes by comparing the latest commit with the version that you began from. It's only tested that this catches what several commits in a row did, and that a table records the axes that it was regridded from. Work that has since been dropped can go unnoticed, as NOTES.md explains.
 
 Checked on every commit: the rows about to be saved agree with each other.
 
-The rest is only tested. That includes parsing and replies, that a connection hands each edit to its session, keeps the result of a reshape or a regrid and reads from the right version, `CHECK`, the ranking of a replay, the order of `DRIFT`'s lines, and that a commit is saved whole and survives a crash. The tests compare the server with a plain model, race sessions, simulate disk faults and cancel long requests. They also run the built server with every quota full, where a long request mustn't hold up other clients, and until it's out of memory and connections.
+The rest is only tested. That includes the other reading commands, `CHECK`, a replay's differences and pages, the order of `DRIFT`'s lines, that a session with every edit taken back makes no new revision, and that a commit is saved whole and survives a crash. The tests compare the server with a plain model, race sessions, simulate disk faults and cancel long requests. They also run the built server with every quota full, where a long request mustn't hold up other clients, and until it's out of memory and connections.
