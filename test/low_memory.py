@@ -239,3 +239,68 @@ with serving("few_axes"):
 
 with serving("all_axes", "256M"):  # NOTES.md asks for this much if every quota may be full.
     fill_every_connection(16, axes=1000)
+
+
+def commit_large_setup(client, *more):
+    points = " ".join(map(str, range(0, 640, 10)))
+    client.carry_out("BEGIN", f"AXIS rpm speed {points}", f"AXIS map load {points}")
+    client.carry_out(*(f"TABLE t{i} rpm map 1" for i in range(1000)), *more)
+    client.expect("OK 1", "COMMIT")
+
+
+def offer_points(client, loads):
+    """Sends 5,000 points for each load, and returns the number that there was memory for."""
+    count = 0
+    for load in range(loads):
+        reply = client.ask("POINTS", *(f"{speed} {load}" for speed in range(5000)))
+        assert reply in (f"OK {count + 5000}", "ERR full"), f"load {load} gave {reply}"
+        count += 0 if reply == "ERR full" else 5000
+    return count
+
+
+def edit_tables(count):
+    client = Client()
+    client.carry_out("BEGIN")
+    replies = {client.ask(f"SET t{i} * * 2") for i in range(count)}
+    assert replies <= {"OK 4096", "ERR full"}, replies
+    return client
+
+
+# Adding points takes far more memory for a moment than they need afterward.
+with serving("new_points"):
+    first = Client()
+    commit_large_setup(first)
+    first.carry_out("BEGIN", "SET t0 * * 7")
+    others = [edit_tables(1000), edit_tables(200)]
+    offer_points(first, 20)
+    first.expect("OK 7", "LOOKUP t0 0 0")
+
+# So does a long line, even if it adds nothing.
+with serving("repeated_points"):
+    first = Client()
+    commit_large_setup(first)
+    first.carry_out("BEGIN", "SET t0 * * 7")
+    assert offer_points(first, 13) == 65_000
+    others = [edit_tables(1000), edit_tables(200)]
+    assert first.ask("DRIFT") in ("LIST 1", "ERR full")
+    assert first.ask("REPLAY", *["t0"] * 20_000) in ("OK 10000 65000", "ERR full")
+    pages = first.ask("PAGE 0 1000")
+    assert first.ask("POINTS", *["0 0"] * 16_000) in ("OK 65000", "ERR full")
+    first.expect("OK 7", "LOOKUP t0 0 0")
+    first.expect(pages, "PAGE 0 1000")
+
+with serving("points_at_full_quotas", "256M"):
+    first = Client()
+    commit_large_setup(
+        first,
+        *(f"AXIS a{i} load {' '.join(map(str, range(0, 640, 10)))}" for i in range(998)),
+        *(f"LIMIT t{i} t{(i + 1) % 1000} 0" for i in range(1000)),
+    )
+    clients = [first] + [Client() for _ in range(15)]
+    for i, client in enumerate(clients):
+        client.expect("OK 1", "BEGIN")
+        if i < 7:
+            client.expect("OK 1000", "MOVE rpm 10 11")
+    for client in clients[:2]:
+        offer_points(client, 20)
+    assert ask_all(clients[:2], "ABORT") == ["OK", "OK"]
