@@ -1,3 +1,4 @@
+import sim
 import ./axis { Axis }
 import ./calibration { Calibration }
 
@@ -73,4 +74,17 @@ test "a replay's pages outlast a refused edit, a refused replay and a repeated p
   expect client.ask("REPLAY fuel") == "ERR missing table fuel"
   expect client.ask("POINTS 1000 200") == "OK 1"
   expect client.ask("PAGE 0 9") == "LIST 1\nspark 1000 200 0 7 7"
+}
+
+// When memory is short, the runtime ends a task that holds much of it, however little that asks
+// for.
+test "a client keeps nothing in its connection's own memory" {
+  var client = client_with_an_edit()
+  for request in ["TABLE knock rpm map 9", "LIMIT spark knock 0", "MOVE rpm 2000 3000", "REPLAY"] {
+    expect client.ask(request).starts_with("OK")
+  }
+
+  var other = Client.new()
+  expect sim.bytes_allocated(() => { other = copy client }) == 0
+  expect other.ask("PAGE 0 9") == client.ask("PAGE 0 9")
 }
