@@ -1,5 +1,5 @@
 // One whole version of the controller's data. Versions share the tables that they have in common,
-// so one is cheap to copy.
+// and copying one takes no memory.
 import ./axis { Axis, Reshape, is_reshaped }
 import ./grid { Grid, is_resampling }
 import ./limit { Limit }
@@ -13,9 +13,9 @@ const max_tables = 1_000
 const max_limits = 1_000
 
 pub type Calibration {
-  pub readonly axes: Map<Name, Axis> = Map(),
-  pub readonly tables: Map<Name, Frozen<Table>> = Map(),
-  pub readonly limits: Map<Pair, Limit> = Map(),
+  pub readonly axes: Frozen<Map<Name, Axis>> = Frozen.of(Map()),
+  pub readonly tables: Frozen<Map<Name, Frozen<Table>>> = Frozen.of(Map()),
+  pub readonly limits: Frozen<Map<Pair, Limit>> = Frozen.of(Map()),
   // Each edit gives its axis, tables or limit a new version, so that it conflicts with another
   // session's even if it changed nothing else. This is the highest so far. It outlasts a dropped
   // part, so that one which is made again can't be taken for the original.
@@ -95,7 +95,12 @@ pub fn Calibration.new(
     last_version = max(last_version, limit.version)
   }
 
-  Calibration { axes, tables, limits, last_version }
+  Calibration {
+    axes: Frozen.of(axes),
+    tables: Frozen.of(tables),
+    limits: Frozen.of(limits),
+    last_version,
+  }
 }
 
 pub fn Calibration.axis(self, name: Name) -> read Axis {
@@ -118,7 +123,7 @@ pub fn Calibration.add_axis(edit self, name: Name, axis: Axis) {
   if @axes.has(name) { fail Rejection.exists(:axis(name)) }
   if @axes.size >= max_axes { fail Rejection.full }
   @last_version += 1
-  @axes[name] = axis.with_version(@last_version)
+  put(edit @axes, name, axis.with_version(@last_version))
 }
 
 pub fn Calibration.add_table(
@@ -132,7 +137,7 @@ pub fn Calibration.add_table(
   if @tables.size >= max_tables { fail Rejection.full }
   grid = Grid(@axis(speed_axis), @axis(load_axis), values)
   @last_version += 1
-  @tables[name] = Frozen.of(Table { speed_axis, load_axis, grid, version: @last_version })
+  put(edit @tables, name, Frozen.of(Table { speed_axis, load_axis, grid, version: @last_version }))
 }
 
 // Replaces a table with an edited copy, which has to be on the same axes.
@@ -141,7 +146,7 @@ pub fn Calibration.update_table(edit self, name: Name, take edited: Table) {
 
   @last_version += 1
   edited.version = @last_version
-  @tables[name] = Frozen.of(edited)
+  put(edit @tables, name, Frozen.of(edited))
 }
 
 // Changes the points of an axis, and returns the number of tables that were resampled.
@@ -177,7 +182,7 @@ pub fn Calibration.reshape_axis(edit self, axis_name: Name, change: Reshape) -> 
 
   version = @last_version.checked_add(1) else panic("there are fewer than 2^63 edits")
   reshaped = @axis(axis_name).reshaped(change).with_version(version)
-  var axes = copy @axes, tables = Map<Name, Frozen<Table>>()
+  var axes = copy @axes.value, tables = Map<Name, Frozen<Table>>()
   axes[axis_name] = reshaped
   for name, table in @tables {
     invariant every _, done in tables { is_on_axes(done, axes) }
@@ -200,7 +205,13 @@ pub fn Calibration.reshape_axis(edit self, axis_name: Name, change: Reshape) -> 
     }
   }
 
-  self = Calibration { ..self, axes, tables, last_version: version }
+  self = Calibration {
+    ..self,
+    axes: Frozen.of(axes),
+    tables: Frozen.of(tables),
+    last_version: version,
+  }
+
   @tables.count((_, table) => table.uses_axis(axis_name))
 }
 
@@ -244,7 +255,7 @@ pub fn Calibration.revert_table(edit self, base: Calibration, name: Name) {
   speeds = @axis_matching(original.speed_axis, original.grid.speeds)
   loads = @axis_matching(original.load_axis, original.grid.loads)
   if is_on_axes(original, @axes) {
-    @tables[name] = original  // It has its old version too, so the merge sees no edit.
+    put(edit @tables, name, original)  // It has its old version too, so the merge sees no edit.
   } else {
     // An axis was edited and has its old points again. That edit stands, and covers its tables.
     @update_table(name, Table { ..original.value, grid: original.grid.with_axes(speeds, loads) })
@@ -264,7 +275,7 @@ pub fn Calibration.set_limit(edit self, pair: Pair, margin: Margin) {
   if pair.lower == pair.upper { fail Rejection.bad }
   if @limits.size >= max_limits and not @limits.has(pair) { fail Rejection.full }
   @last_version += 1
-  @limits[pair] = Limit { margin, version: @last_version }
+  put(edit @limits, pair, Limit { margin, version: @last_version })
 }
 
 // Removes a part that no other part needs.
@@ -278,7 +289,7 @@ pub fn Calibration.drop(edit self, part: Part) {
         if table.uses_axis(name) { fail Rejection.in_use(:table(user)) }
       }
 
-      @axes.swap_remove(name)
+      @axes.edit_value(axes => { _ = axes.swap_remove(name) })
     }
     :table(name) => {
       if not @tables.has(name) { fail Rejection.missing(part) }
@@ -286,11 +297,19 @@ pub fn Calibration.drop(edit self, part: Part) {
         if pair.has(name) { fail Rejection.in_use(:limit(pair)) }
       }
 
-      @tables.swap_remove(name)
+      @tables.edit_value(tables => { _ = tables.swap_remove(name) })
     }
     :limit(pair) => {
       if not @limits.has(pair) { fail Rejection.missing(part) }
-      @limits.swap_remove(pair)
+      @limits.edit_value(limits => { _ = limits.swap_remove(pair) })
     }
   }
+}
+
+inline fn put<K: Key + Copy + Owned, V: Copy + Owned>(
+  edit parts: Frozen<Map<K, V>>,
+  key: K,
+  part: V,
+) {
+  parts.edit_value(all => { all[key] = part })
 }

@@ -15,7 +15,7 @@ test "a new part needs a free name, and a table needs its axes" {
 }
 
 test "a table can't be put together with other points than its own" {
-  var axes = copy sample().axes
+  var axes = copy sample().axes.value
   axes["rpm"] = Axis(:speed, [1000, 2500, 4000])
   expect Calibration(axes, sample().tables, Map(), 0) fails :conflict(:table("spark"))
 }
@@ -48,7 +48,7 @@ test "there's a quota on axes, on tables and on limits" {
   for i in 2..max_axes { calibration.add_axis("axis{i}", Axis(:speed, [1, 2])) }
   for i in 1..max_tables { calibration.add_table("table{i}", "rpm", "map", [0]) }
   expect calibration.add_axis("extra", Axis(:speed, [1, 2])) fails :full
-  var crowded = copy calibration.axes
+  var crowded = copy calibration.axes.value
   crowded["extra"] = Axis(:speed, [1, 2])
   expect Calibration(crowded, Map(), Map(), 0) fails :full
   expect calibration.add_table("extra", "rpm", "map", [0]) fails :full

@@ -27,15 +27,35 @@ const max_kept_differences = 10_000
 pub shared port ResampleTurns = semaphore.Semaphore
 
 // Outside a session this holds no tables, or each idle client would keep an old version in memory.
-// What's large is Frozen, here and in a Session, since `has_memory_for_growth` counts only that.
+// All that it holds is Frozen, since `has_memory_for_growth` counts only that, and since a
+// connection with much memory of its own is ended when memory is short.
 pub type Client { session: Session? = none, points: Frozen<Set<OperatingPoint>> = Frozen.of(Set()) }
 
 pub fn Client.new() -> Client { Client {} }
 
 pub fn Client.is_in_session(self) -> Bool { @session is not none }
 
+// Carries out a line, and returns the reply with its newline. Running out of memory ends a task, so
+// all of the work is done in a new one, on a copy of the client.
+pub fn Client.answer(edit self, line: [u8]) -> Frozen<Text> {
+  // However it's refused, a request leaves the session, the points and the pages as they were.
+  claim if fails { identical(self, old self) }
+
+  (after, reply) = tasks.isolated(() => {
+    var client = copy self
+    text = client.respond(protocol.parse(line))
+    (client, Frozen.of(text + "\n"))
+  }) catch tasks.StopReport(stop) {
+    if stop.had_side_effect { fail Rejection.uncertain }
+    fail if stop.reason is :memory { Rejection.full } else { Rejection.busy }
+  }
+
+  self = after
+  reply
+}
+
 // Returns the reply.
-pub fn Client.respond(edit self, request: Request) -> Text {
+fn Client.respond(edit self, request: Request) -> Text {
   // A refused request leaves the session and the points as they were.
   claim if fails {
     identical(@session, old @session) and identical(@points, old @points)
@@ -132,11 +152,8 @@ fn Client.drop_report(edit self) {
 }
 
 // Work that goes through every table runs on a helper thread, while other clients are served.
-// It can run out of memory, and that mustn't end the session.
 fn compute<R: Copy + Owned>(work: pure fn() -> R fails Rejection) -> R {
-  tasks.isolated(() => cores.compute(work) else fail Rejection.busy) catch tasks.StopReport(stop) {
-    fail if stop.reason is :memory { Rejection.full } else { Rejection.busy }
-  }
+  cores.compute(work) else fail Rejection.busy
 }
 
 // Returns the session after the edit, and the reply.

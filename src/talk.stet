@@ -25,17 +25,18 @@ pub fn handle_connection(edit connection: listener.Connection) {
   loop {
     connection.mark_idle()  // A shutdown doesn't wait for a connection that is between requests.
     line = connection.read_line(max_line_size)
-    reply = client.respond(protocol.parse(line)) catch rejection {
+    reply = client.answer(line) catch rejection {
       // The client may be speaking another protocol, so its later lines mustn't run as commands.
       // But one that has begun a session speaks this one, and shouldn't lose its edits to a typo.
       if rejection is :unknown and not client.is_in_session() {
         return connection.send("ERR unknown\n")
       }
 
-      "ERR {rejection.words()}"
+      connection.send("ERR {rejection.words()}\n")
+      continue
     }
 
-    connection.send("{reply}\n")
+    connection.send(reply.value)
   }
 }
 
