@@ -407,3 +407,22 @@ for memory, connections in [(MEMORY, CONNECTIONS), ("256M", 16)]:
             refusals = sum(pool.map(keep_busy, clients, range(connections)))
         print(f"{refusals} requests were refused for lack of memory in {memory}")
         assert refusals > 0
+
+# A commit that there's no room to save mustn't use up what the others need to read a long line.
+with serving("large_commit", "128M"):
+    first, *_ = clients = [Client() for _ in range(4)]
+    commit_first_table(first)
+    assert add_tables(first, 999) == 999
+    first.expect("OK 2", "COMMIT")
+    assert set(ask_all(clients, "BEGIN")) == {"OK 2"}
+    replies = {client.ask(f"SLOPE t{i} load 1 1") for client in clients for i in range(999)}
+    assert replies == {"OK", "ERR full"}, replies
+    with ThreadPoolExecutor() as pool:
+        commits = pool.submit(lambda: {first.ask("COMMIT") for _ in range(40)})
+        while not commits.done():
+            other = Client()  # One that has read a long line before still has the room for it.
+            other.expect("OK 1", "LOOKUP spark 0 0")
+            assert other.ask("POINTS" + " 0 0" * 16_000) in ("OK 1", "ERR full")
+            other.expect("OK 1", "LOOKUP spark 0 0")
+            other.stream.close()
+        assert commits.result() == {"ERR unsaved"}, commits.result()
