@@ -2,6 +2,7 @@
 // here until they're committed, so they end with the connection.
 import cores
 import error
+import runtime
 import semaphore
 import tasks
 import server/config
@@ -197,8 +198,8 @@ fn commit(session: Session) -> Int {
     any State.commit(_, _, _) returned revision { revision == result }
   }
 
-  // A large commit can run out of memory as it's saved, and that mustn't end the session.
-  tasks.isolated(() => {
+  // A large commit can run out of memory as it's saved.
+  tasks.isolated(limits: tasks.Limits { memory: memory_to_commit() else Size.max_items() }, () => {
     database.change(
       rules.no_caller(),
       (state, _) => state.commit(session.base, session.draft),
@@ -209,4 +210,13 @@ fn commit(session: Session) -> Int {
   }) catch tasks.StopReport(stop) {
     fail if stop.had_side_effect { Rejection.uncertain } else { Rejection.unsaved }
   }
+}
+
+// Saving takes memory faster than the runtime notices, and near seven eighths of the limit that
+// ends any connection that reads a long line. So all but a small commit has to fit in four fifths.
+// Returns none if the process has no limit.
+fn memory_to_commit() -> Int? {
+  limit = try Size.of(try runtime.read(:memory_limit))
+  used = try Size.of(try runtime.read(:memory_long_lived))
+  max(limit / 5 * 4 - used, 1 << 20)
 }
