@@ -18,6 +18,7 @@
 
 ## Other rules that a user would notice
 - Cells are signed 32-bit integers, and axis points are unsigned 16-bit ones. A value that doesn't fit is what "overflowing" means.
+- The server has to be stopped for a backup or a restore. It doesn't detect a change to its data folder while it runs, and rule 7 supposes that there's none.
 - There's no sign-in, and the server listens only on this machine.
 - A limit applies at every operating point, and not only at the limited table's grid points.
 - A limit is a part of its own, so it doesn't conflict with an edit to its tables or their axes. The merged tables still have to keep it.

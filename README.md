@@ -107,6 +107,21 @@ A commit can be refused with one of these. src/rejection.stet explains every oth
 | `limit lower upper speed load excess` | The lower table is too high there, by `excess` rounded up. |
 | `unsaved`, `uncertain` | The disk failed, or memory ran out. After `uncertain`, or no reply, the commit may or may not have been saved, so look at the tables. |
 
+## Backing up and restoring
+**Stop the server first,** with SIGTERM (`kill`), and wait for it to exit. That ends every open session, so have people commit beforehand.
+
+To back up, copy the whole data folder to a name that isn't in use, and start the server again:
+
+    cp -Rp data backup-1
+
+To restore, move the data folder aside to a name that isn't in use, put a copy of the whole backup in its place, and start the server again:
+
+    mv data replaced-1 && cp -Rp backup-1 data
+
+The server is then at the backup's revision. Later commits are only in the folder that you moved aside, and their revision numbers will be used again. Never mix files from two copies.
+
+The server doesn't notice if you change its folder while it's running, and **goes on confirming commits that you then lose.** If you replace the folder, they're written to the old one, and are missing at the next start. If you overwrite a file in it, the server may never start on that folder again. And a copy that's made while it's running may be incomplete or unusable.
+
 ## What's proved, and what's tested
 Proved, for every input:
 - **Tables.** An axis always increases strictly. Every table matches its axes in size, and is on their current points.
