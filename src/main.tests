@@ -777,6 +777,40 @@ test "a revert keeps a change to an axis that its table was on only partway thro
   })
 }
 
+// Commits spark and knock on the same axes, a range and a limit.
+fn set_up_small() {
+  send_all("ann", [
+    "BEGIN",
+    "AXIS rpm speed 1000 2000 4000",
+    "AXIS map load 200 600",
+    "TABLE spark rpm map 100 200 300 50 120 260",
+    "TABLE knock rpm map 320",
+    "RANGE spark 0 400",
+    "LIMIT spark knock 10",
+  ])
+  expect send("ann", "COMMIT") == "OK 1"
+}
+
+test "a replay with no points is refused, and makes no pages" {
+  with_server(() => {
+    set_up_small()
+    send_all("ann", ["BEGIN", "SCALE spark * * 0.5"])
+    expect send("ann", "REPLAY") == "ERR empty"
+    expect send("ann", "REPLAY spark") == "ERR empty"
+    expect send("ann", "REPLAY nope") == "ERR missing table nope"
+    expect send("ann", "PAGE 0 1") == "ERR no_replay"
+
+    send_all("ann", ["POINTS 2000 200"])
+    expect send("ann", "REPLAY") == "OK 1 1"
+    expect send("ann", "PAGE 0 1") == "LIST 1\nspark 2000 200 200 100 -100"
+
+    send_all("ann", ["CLEAR"])
+    expect send("ann", "REPLAY") == "ERR empty"
+    send_all("ann", ["ABORT"])
+    expect send("ann", "REPLAY") == "ERR no_session"
+  })
+}
+
 test "a session lasts through a long pause, but not through an hour's" {
   with_server(() => {
     send_all("ann", ["BEGIN"])
