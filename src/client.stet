@@ -74,6 +74,9 @@ fn Client.respond(edit self, request: Request) -> Text {
 
   claim if request is :commit and succeeds { commit returned _ }
 
+  // REPLAY never says that nothing changed just because it had no points.
+  claim if request is :replay(_) and succeeds { @points.size > 0 }
+
   match request {
     :query(query) => {
       if @session is some(session) { return queries.run(session.draft, query) }

@@ -72,6 +72,11 @@ pub fn replay(
 ) -> Report {
   require keep >= 1
 
+  // A report always stands for some points, and a replay that has some is refused only for a name.
+  claim succeeds
+    == (points.size > 0
+      and every name in names { before.tables.has(name) and after.tables.has(name) })
+
   tables = changed_tables(before, after, names)
   ordered_points = points.keys().sorted()
 
