@@ -15,6 +15,8 @@
 8. No lookup, at any speed and load, differs between a draft and the version that it began from by more than the size of its table's `DRIFT` change, or at all if a compared table has no line.
 9. After an accepted `REVERT`, every lookup in that table gives what it gave at `BEGIN`.
 10. `REVERT` never loses the session's work on anything else: no other table, and no axis or limit, changes.
+11. A request that there's no memory for is refused, and its client keeps its session, points and pages. README.md says when a reset can't be ruled out.
+12. `OK 0 0` from `REPLAY` never stands for a replay that had no points.
 
 ## Other rules that a user would notice
 - Cells are signed 32-bit integers, and axis points are unsigned 16-bit ones. A value that doesn't fit is what "overflowing" means.
@@ -36,6 +38,7 @@
 - A commit that changes nothing keeps the revision.
 - `REPLAY` and `DRIFT` compare the tables that are in both the draft and the version that it began from. They and `REVERT` refuse the name of any other.
 - `DRIFT` rounds each change away from zero before it looks for the largest, so changes of 1.1 and -1.9 tie. It can report a change of 1 where no rounded lookup differs.
+- A replay with no points gets `ERR empty` only after `ERR no_session` and `ERR missing table name` are ruled out, and makes no pages.
 - A replay counts a repeated operating point once. Differences are ranked by their size in counts, and ties by table, speed and load.
 - A replay's pages are dropped when the draft or the points change, and by every accepted `REVERT`. The points outlast a session, but not the connection.
 - The quotas are 1,000 each of axes, tables and limits, 100,000 operating points for a connection, and 64 KiB for a line.

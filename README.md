@@ -91,7 +91,7 @@ A region's `speeds` and `loads` are each `*`, one point such as `2000`, or a spa
 | Replay and drift | |
 |-|-|
 | `POINTS speed load …` | adds operating points to the connection's set, and gives its size. `CLEAR` empties it |
-| `REPLAY [table…]` | compares the draft with the version that it began from, and replies `OK kept total`. It keeps the largest 10,000 of the lookups that differ |
+| `REPLAY [table…]` | compares the draft with the version that it began from, and replies `OK kept total`. It keeps the largest 10,000 of the lookups that differ. With no points it gets `ERR empty` |
 | `PAGE skip count` | up to 1,000 of those, largest first, as `table speed load old new difference` |
 | `DRIFT [table…]` | each table's worst change since `BEGIN`, as `table speed load change`, in order of name. It needs no points, and keeps a replay's pages |
 
@@ -130,6 +130,7 @@ Proved, for every input:
 - **Values.** `TABLE` and `SET` store the given values, in order. A scaled cell is the nearest integer to the exact product, and `SCALE` overflows only if one of those doesn't fit. A smoothed cell is the nearest integer to its weighted mean, and is never above the table's highest cell or below its lowest. Cells outside the region are left alone.
 - **Reshapes and regrids.** A reshaped axis has just the points that were asked for, and a regridded table is on the named axes. Each cell of that table, or of each table on that axis, is what the old table gave at the cell's operating point. Cells whose points stayed keep their values, and other tables and axes are untouched.
 - **Reverts.** After an accepted `REVERT`, the table has the axes, cells, range and slopes that it had at `BEGIN`, and every lookup in it gives what it gave then. No other table, and no axis or limit, changes. The table counts as not edited, unless the session has edited one of its original axes. `REVERT` is refused only if the table is missing now or was at `BEGIN`, or if one of those axes is gone, has other points or has switched between speed and load.
+- **Replays.** `REPLAY` is never accepted with no operating points, so `OK 0 0` can't stand for that.
 - **Drift.** `DRIFT` compares the named tables, or else all that exist both now and at `BEGIN`, so it says nothing of a new or dropped one. No lookup in a compared table has changed by more than the size of the change in its line, or at all if it has no line. Each line has the real change at its speed and load, which is the largest on the two versions' points, with ties broken as above. A name is refused only if a version lacks that table.
 - **Conflicts.** An axis, table or limit that a session has edited, or dropped and made again, counts as changed. Only reverting that table, or dropping a part that's new in this session, undoes that. A commit loses neither your changes nor others', and never joins one side's axis change with the other's edit to a table that began or ended on that axis. Your changes and theirs are merged unless:
   - both sides changed the same axis, table or limit;

@@ -723,11 +723,11 @@ test "a revert is refused, and changes nothing, if one of the table's old axes i
       ("{drop_rpm}\nAXIS rpm load 1000 2000 4000", "changed axis rpm"),
     )
     send_all("ann", requests.lines())
-    send_all("ann", ["SET spark * * 7", "REPLAY"])
+    send_all("ann", ["SET spark * * 7", "POINTS 1000 200", "REPLAY"])
     before = view("ann")
     expect send("ann", "REVERT spark") == "ERR {reason}"
     expect view("ann") == before
-    expect send("ann", "PAGE 0 1") == "LIST 0"
+    expect send("ann", "PAGE 0 1") == "LIST 1\nspark 1000 200 100 7 -93"
   })
 }
 

@@ -19,7 +19,7 @@ pub type Rejection =
   | order               // An axis wouldn't increase strictly, or a range is backward.
   | size                // There are too many or too few points or values.
   | quantity            // A speed axis was given for a load axis, or the reverse.
-  | empty               // The region has no cells.
+  | empty               // The region has no cells, or the replay has no operating points.
   | no_point            // The axis has no such point.
   | exists(Part)        // That name is taken.
   | missing(Part)       // Nothing has that name.

@@ -1,6 +1,7 @@
 // Runs operating points through the old and new versions of tables, and ranks the differences.
 import ./calibration { Calibration }
 import ./numbers { Cell, Name, OperatingPoint }
+import ./rejection { Rejection }
 
 // `table` is an index into the report's tables.
 data Difference { table: Size, at: OperatingPoint, before: Cell, after: Cell }
@@ -78,6 +79,7 @@ pub fn replay(
       and every name in names { before.tables.has(name) and after.tables.has(name) })
 
   tables = changed_tables(before, after, names)
+  if points.is_empty() { fail Rejection.empty }
   ordered_points = points.keys().sorted()
 
   // Lookups are made in the order that breaks ties, so once `keep` differences have been found, a

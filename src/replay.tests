@@ -43,6 +43,11 @@ test "a report has the start of the whole sorted list" (
   values = cells.map(cell => Cell(cell))
   (before, after) = (version([0], [1]), version(values[..4], values[4..]))
   points = points_at(pairs.map(((speed, load)) => (Int(speed), Int(load))))
+  if points.is_empty() {
+    expect replay(before, after, [], points, extra + 1) fails :empty
+    return
+  }
+
   var all = List<(Int, Text, Int, Int, Text)>()
   for name in before.tables.keys() {
     for at in points {
