@@ -874,6 +874,17 @@ test "a line that isn't a command closes the connection, and the lines after it 
   })
 }
 
+test "a line with no words is refused, and keeps the connection and its points" {
+  with_server(() => {
+    set_up_small()
+    send_all("ann", ["POINTS 2000 200"])
+    for line in ["", "   ", "\r", "\t \r\u{c}"] { expect send("ann", line) == "ERR unknown" }
+    expect send("ann", "BEGIN") == "OK 1"
+    expect send("ann", "") == "ERR unknown"
+    expect send("ann", "REPLAY") == "OK 0 0"
+  })
+}
+
 test "a shutdown doesn't wait for an idle client" {
   with_server(() => {
     expect send("ann", "AXES") == "LIST 0"
