@@ -885,6 +885,20 @@ test "a line with no words is refused, and keeps the connection and its points" 
   })
 }
 
+test "outside a session, just a line whose first word isn't a command closes the connection" (
+  spaces: List<u8>,
+) {
+  with_server(() => {
+    blank = spaces.map(n => " \t\r\u{c}"[n % 4])
+    for i, word in ["", "AXES", "SET", "POINTS", "REPLAY", "DRIFT", "HELLO"] {
+      reply = write_bytes("client{i}", concat([blank, word, blank, "\nTABLES\n"]), 1s)
+      expect reply.is_closed() == (word == "HELLO")
+      expect reply.bytes().starts_with("ERR unknown\n") == (word is "" | "HELLO")
+      expect reply.bytes().ends_with("\nLIST 0\n") == (word != "HELLO")
+    }
+  })
+}
+
 test "a shutdown doesn't wait for an idle client" {
   with_server(() => {
     expect send("ann", "AXES") == "LIST 0"
