@@ -86,6 +86,7 @@ pub fn parse(line: [u8]) -> Request {
     ["DRIFT", ..] => :drift(words[1..].map(parse_name))
     ["PAGE", skip, count] => :page(parse_count(skip), parse_page_size(count))
     [word, ..] if commands.any(command => command == word) => fail Rejection.args
+    [] => fail Rejection.blank
     else => fail Rejection.unknown
   }
 }

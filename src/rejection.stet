@@ -13,6 +13,7 @@ pub type Violation =
 
 pub type Rejection =
   | unknown             // There's no such command.
+  | blank               // The line has no words. The client is told "unknown".
   | args                // The command has the wrong number of arguments.
   | bad                 // An argument is malformed.
   | overflow            // A number doesn't fit the controller.
@@ -53,7 +54,7 @@ pub fn Violation.words(self) -> Text {
 
 pub fn Rejection.words(self) -> Text {
   match self {
-    :unknown => "unknown"
+    :unknown | :blank => "unknown"
     :args => "args"
     :bad => "bad"
     :overflow => "overflow"
