@@ -867,7 +867,15 @@ test "a commit that can't be saved isn't seen, and can be tried again" {
 
 test "a line that isn't a command closes the connection, and the lines after it aren't run" {
   with_server(() => {
-    reply = write_bytes("stranger", "HELLO\nBEGIN\nAXIS rpm speed 1 2\nCOMMIT\n", 1s)
+    // A web page can make a browser send HTTP, TLS or STUN, with lines of its choice after that.
+    opening = each(
+      "HELLO",
+      "GET / HTTP/1.1",
+      "POST / HTTP/1.1\r\nHost: localhost\r\n\r",
+      "\u{16}\u{3}\u{1}\u{2}\u{0}\u{1}\u{0}",
+      "\u{0}\u{3}\u{0}",
+    )
+    reply = write_bytes("stranger", "{opening}\nBEGIN\nAXIS rpm speed 1 2\nCOMMIT\n", 1s)
     expect reply.bytes() == "ERR unknown\n"
     expect reply.is_closed()
     expect send("ann", "AXES") == "LIST 0"

@@ -12,6 +12,9 @@ pub const options: listener.Options = listener.Options {
   request_read_timeout: 30s,
   shutdown_timeout: 4s,
   queues_new_callers: false,  // or a new client's lookup could wait for another's replay to end
+  // A browser's first line is never a command, so it gets `ERR unknown` and is closed like any
+  // other.
+  http: true,
   files_per_connection: 0,
   // This covers a session on the largest calibration, with all its operating points. Edited tables
   // come on top, so each edit asks whether there's memory for it.
