@@ -1,8 +1,7 @@
 # Notes
 
 ## Open questions
-- **What should `REVERT` do once the session has changed one of the table's original axes?** The ticket asks for the old cells and lookups, and for no axis to change, and rule 1 keeps a table on its axes' current points. So it's refused, with `ERR changed axis name`, or `ERR missing axis name` if the axis was dropped. Give the axis its old points again, and it's accepted.
-- **Should a table on such a restored axis count as not edited?** It doesn't. The change to the axis still stands, so by rule 4 it conflicts with others' edits to that table. To lift that, there would have to be a way to take back an axis's edits.
+None.
 
 ## Rules that must always hold
 1. An axis always increases strictly, and every table matches its axes in size.
@@ -29,6 +28,9 @@
 - Each broken rule is reported once, at its first place by load and then speed.
 - Any edit to an axis, a limit, or a table or its range or slopes counts for conflicts, even if it changes no value. So does reshaping an axis to the points that it had, regridding a table onto the axes that it's on, or dropping a part and making it again.
 - `REVERT` takes back a table's edits, including a `REGRID` or a drop and remake, so they no longer conflict or make a new revision. It isn't an edit itself, and doesn't fetch others' commits.
+- `REVERT` is refused while one of the table's original axes is changed or gone, with `ERR changed axis name` or `ERR missing axis name`. Once that axis is as it was, it's accepted, but the table still counts as edited. There's no `REVERT` for an axis.
+- A table that's dropped and made again starts without its old range and slopes.
+- A refused edit doesn't stop a later `COMMIT`.
 - `REGRID` is an edit to its table, and to no axis. It doesn't conflict over an axis that the table was on only partway through the session.
 - A table that joins an axis and is regridded off it, in commits made while a session changes that axis, still conflicts with that session. For this a table remembers the axes that it has been regridded from, at about 100 bytes each, which no quota counts.
 - Work that has since been dropped doesn't conflict. An axis change can be committed although a table was made on that axis, or regridded to or from it, and dropped meanwhile. And if two overlapping sessions make a part with the same name and contents, a third may not notice that one has been dropped and the other committed in its place.

@@ -82,11 +82,23 @@ Speeds and loads are integers from 0 to 65,535, and cells are signed 32-bit inte
 | `DROP AXIS name`, `DROP TABLE name`, `DROP LIMIT lower upper` | removes a part that nothing else needs |
 | `REVERT table` | puts a table back on the axes that it had at `BEGIN`, with the cells, range and slopes that it had then |
 
+A region's `speeds` and `loads` are each `*`, one point such as `2000`, or a span such as `1500..4000` that includes its ends. The reply has the number of cells in it.
+
 `MOVE`, `INSERT`, `REMOVE` and `RESPACE` *reshape* an axis. They and `REGRID` resample once, so each new cell is what `LOOKUP` gave there just before.
 
-A reverted table counts as not edited, so you can commit the rest of your work even if someone else has changed it. `REVERT` changes no other table, and no axis or limit. So if you've reshaped, remade or dropped one of the table's original axes, it gets `ERR changed axis name` or `ERR missing axis name` until that axis is as it was, as after a `RESPACE` to its old points. The axis and its tables then still count as edited.
+A reverted table counts as not edited, so you can commit the rest of your work even if someone else has changed it. `REVERT` changes no other table, and no axis or limit. So if you've reshaped, remade or dropped one of the table's original axes, it gets `ERR changed axis name` or `ERR missing axis name` until that axis is as it was. The axis and its tables then still count as edited.
 
-A region's `speeds` and `loads` are each `*`, one point such as `2000`, or a span such as `1500..4000` that includes its ends. The reply has the number of cells in it.
+**Giving an axis its old points again can lose your work on its other tables.** It resamples them all, and putting a point back doesn't bring back the values that were there. So first move each of them to a spare axis with the current points. Here, after `INSERT rpm 3000`, `spark` is reverted and `knock` keeps every cell:
+
+    AXIS spare speed 1000 2000 3000 4000
+    REGRID knock spare map
+    RESPACE rpm 1000 2000 4000
+    REVERT spark
+    INSERT rpm 3000
+    REGRID knock rpm map
+    DROP AXIS spare
+
+`AXES` gives the current points, and `TABLES` shows which tables to move. Check that each step is accepted before you send the next, and that the axis has the spare's points again before you move the tables back. That last reshape resamples the reverted table, from its original cells.
 
 | Replay and drift | |
 |-|-|

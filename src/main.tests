@@ -811,6 +811,29 @@ test "a replay with no points is refused, and makes no pages" {
   })
 }
 
+// These are the steps that README.md gives.
+test "a spare axis keeps one table's work while another is reverted after a reshape" {
+  with_server(() => {
+    set_up_small()
+    send_all("ann", ["BEGIN", "INSERT rpm 3000", "SET knock 3000 * 390", "SMOOTH spark * *"])
+    expect send("ann", "REVERT spark") == "ERR changed axis rpm"
+    knock = send("ann", "SHOW knock")
+    send_all("ann", [
+      "AXIS spare speed 1000 2000 3000 4000",
+      "REGRID knock spare map",
+      "RESPACE rpm 1000 2000 4000",
+      "REVERT spark",
+      "INSERT rpm 3000",
+      "REGRID knock rpm map",
+      "DROP AXIS spare",
+    ])
+    expect send("ann", "SHOW knock") == knock
+    expect send("ann", "LOOKUP knock 3000 200") == "OK 390"
+    expect send("ann", "DRIFT") == "LIST 1\nknock 3000 200 70"
+    expect send("ann", "COMMIT") == "OK 2"
+  })
+}
+
 test "a session lasts through a long pause, but not through an hour's" {
   with_server(() => {
     send_all("ann", ["BEGIN"])
