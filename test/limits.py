@@ -42,8 +42,8 @@ class Client:
             print(f"{words[0]} took {took:.2f} s")
 
 
-def start():
-    server = subprocess.Popen([PROGRAM, "--port", str(PORT), "--data", "data"], stdout=subprocess.PIPE)
+def start(folder="data"):
+    server = subprocess.Popen([PROGRAM, "--port", str(PORT), "--data", folder], stdout=subprocess.PIPE)
     assert server.stdout.readline().startswith(b"listening on")
     return server
 
@@ -161,6 +161,28 @@ def race_for_one_table():
     assert replies == ["ERR conflict table t500"] * 49 + ["OK 3"], replies
 
 
+def commit_before_a_replay(client):
+    """The replay takes seconds, and the three requests before it a small part of one."""
+    client.expect("OK 0", "BEGIN")
+    client.expect("OK", "AXIS rpm speed", *range(0, 640, 10))
+    client.expect("OK", "AXIS map load", *range(0, 640, 10))
+    for i in range(TABLES):
+        client.expect("OK", f"TABLE t{i} rpm map 1")
+    client.expect("OK 1", "COMMIT")
+    for load in range(20):
+        client.expect(f"OK {5000 * (load + 1)}", "POINTS", *(f"{speed} {load}" for speed in range(5000)))
+    client.expect("OK 1", "BEGIN")
+    client.expect("OK 1", "SET t0 0 0 2")
+
+    began = time.monotonic()
+    client.send("COMMIT\nBEGIN\nMOVE rpm 10 11\nREPLAY")
+    assert [client.receive() for _ in range(3)] == ["OK 2", "OK 2", f"OK {TABLES}"]
+    answered = time.monotonic() - began
+    assert client.receive() == "OK 2 2"
+    replayed = time.monotonic() - began
+    assert answered < replayed / 2, f"the first replies took {answered:.2f} s, and the last {replayed:.2f} s"
+
+
 server = start()
 try:
     client = Client()
@@ -186,5 +208,8 @@ try:
 
     server.terminate()
     assert server.wait(30) == 0
+
+    server = start("pipelined")
+    commit_before_a_replay(Client())
 finally:
     server.kill()
