@@ -888,6 +888,25 @@ test "a commit that can't be saved isn't seen, and can be tried again" {
   })
 }
 
+// Work takes no time in a scene, so the long request is a commit to a slow disk.
+test "no reply waits for a long request that was sent after it" {
+  with_server(() => {
+    set_up_small()
+    send_all("ann", ["BEGIN", "SET spark 1000 200 90"])
+    (requests, replies) = each(
+      ("COMMIT\nBEGIN\nSET knock * * 330", "OK 2\nOK 2\nOK 6"),
+      ("LOOKUP spark 1000 200", "OK 90"),
+      ("CHECK", "LIST 0"),
+      ("REPLAY", "ERR empty"),
+      ("", "ERR unknown"),
+    )
+    set_disk_fault(:slow(2s))
+    expect send("ann", "{requests}\nCOMMIT") == replies
+    expect write_bytes("ann", "", 10s).bytes()
+      == if requests.starts_with("COMMIT") { "OK 3\n" } else { "OK 2\n" }
+  })
+}
+
 test "a line that isn't a command closes the connection, and the lines after it aren't run" {
   with_server(() => {
     // A web page can make a browser send HTTP, TLS or STUN, with lines of its choice after that.

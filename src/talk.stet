@@ -3,7 +3,6 @@ import net
 import tasks
 import server/listener
 import ./client { Client }
-import ./protocol
 
 const max_line_size = 64 << 10
 
@@ -24,6 +23,9 @@ pub const options: listener.Options = listener.Options {
 }
 
 pub fn handle_connection(edit connection: listener.Connection) {
+  // Every earlier reply has gone out before any request but a lookup is begun.
+  claim before Client.answer(_, line) { is_lookup(line) or has_flushed() }
+
   var client = Client.new()
   loop {
     connection.mark_idle()  // A shutdown doesn't wait for a connection that is between requests.
@@ -41,6 +43,13 @@ pub fn handle_connection(edit connection: listener.Connection) {
 
     connection.send(reply.value)
   }
+}
+
+// A lookup takes far less time than a write to the socket, so a run of them shares one.
+fn is_lookup(line: [u8]) -> Bool { line.starts_with("LOOKUP ") }
+
+spec fn has_flushed() -> Bool {
+  after listener.Connection.send(_, _) returned _ { listener.Connection.flush returned _ }
 }
 
 pub fn send_goodbye(socket: net.Conn, reason: listener.EndReason) {
