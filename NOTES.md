@@ -16,6 +16,7 @@ None.
 10. `REVERT` never loses the session's work on anything else: no other table, and no axis or limit, changes.
 11. A request that there's no memory for is refused, and its client keeps its session, points and pages. README.md says when a reset can't be ruled out.
 12. `OK 0 0` from `REPLAY` never stands for a replay that had no points.
+13. A commit's confirmation never waits for a request that was sent after it, and no reply waits for a long one. Replies stay in order.
 
 ## Other rules that a user would notice
 - Cells are signed 32-bit integers, and axis points are unsigned 16-bit ones. A value that doesn't fit is what "overflowing" means.

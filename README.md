@@ -45,7 +45,7 @@ Connect with a line client, such as `nc 127.0.0.1 7000`, and type the lines mark
     OK 2
 
 ## The protocol
-A request is one line of words. The reply is `OK …`, `ERR reason …`, or `LIST n` followed by n lines. A refused request changes nothing and leaves the session open, so a script should read each reply before it sends `COMMIT`.
+A request is one line of words. The reply is `OK …`, `ERR reason …`, or `LIST n` followed by n lines. A refused request changes nothing and leaves the session open, so a script should read each reply before it sends `COMMIT`. If you send several requests at once, their replies come in order, and none waits for a long request after it. A run of quick ones, such as lookups and edits to cells, may be answered together, but a commit is always answered as soon as it's done.
 
 Speeds and loads are integers from 0 to 65,535, and cells are signed 32-bit integers, in fixed-point units of your choice. A name has up to 64 letters, digits, `_` and `-`. A lookup interpolates bilinearly, and holds the edge value beyond an axis's ends. Lookups, scaling and smoothing round once, to the nearest integer, and a tie goes up.
 

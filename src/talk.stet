@@ -6,6 +6,12 @@ import ./client { Client }
 
 const max_line_size = 64 << 10
 
+// These never wait, and take about a millisecond at most, so a run of their replies shares a write.
+const quick_commands: List<Text> = [
+  "LOOKUP", "BEGIN", "ABORT", "AXIS", "TABLE", "SET", "SCALE", "SMOOTH", "RANGE", "SLOPE", "LIMIT",
+  "DROP", "REVERT",
+]
+
 pub const options: listener.Options = listener.Options {
   idle_timeout: 1h,  // A calibrator may think for a long time with a session open.
   request_read_timeout: 30s,
@@ -23,13 +29,14 @@ pub const options: listener.Options = listener.Options {
 }
 
 pub fn handle_connection(edit connection: listener.Connection) {
-  // Every earlier reply has gone out before any request but a lookup is begun.
-  claim before Client.answer(_, line) { is_lookup(line) or has_flushed() }
+  // Every earlier reply has gone out before a request that may be long is begun.
+  claim before Client.answer(_, line) { is_quick(line) or has_flushed() }
 
   var client = Client.new()
   loop {
     connection.mark_idle()  // A shutdown doesn't wait for a connection that is between requests.
     line = connection.read_line(max_line_size)
+    if not is_quick(line) { connection.flush() }
     reply = client.answer(line) catch rejection {
       // The client may be speaking another protocol, so its later lines mustn't run as commands.
       // But one that has begun a session speaks this one, and shouldn't lose its edits to a typo.
@@ -37,16 +44,26 @@ pub fn handle_connection(edit connection: listener.Connection) {
         return connection.send("ERR unknown\n")
       }
 
-      connection.send("ERR {rejection.words()}\n")
+      send_reply(edit connection, line, "ERR {rejection.words()}\n")
       continue
     }
 
-    connection.send(reply.value)
+    send_reply(edit connection, line, reply.value)
   }
 }
 
-// A lookup takes far less time than a write to the socket, so a run of them shares one.
-fn is_lookup(line: [u8]) -> Bool { line.starts_with("LOOKUP ") }
+fn send_reply(edit connection: listener.Connection, line: [u8], reply: [u8]) {
+  // Only a quick request's reply is held back, so a commit's confirmation waits for nothing.
+  claim if succeeds and not is_quick(line) { listener.Connection.send returned _ and has_flushed() }
+
+  connection.send(reply)
+  if not is_quick(line) { connection.flush() }
+}
+
+fn is_quick(line: [u8]) -> Bool {
+  (word, _) = line.cut(' ')
+  quick_commands.any(command => word == command.bytes)
+}
 
 spec fn has_flushed() -> Bool {
   after listener.Connection.send(_, _) returned _ { listener.Connection.flush returned _ }
