@@ -45,7 +45,7 @@ None.
 - A replay counts a repeated operating point once. Differences are ranked by their size in counts, and ties by table, speed and load.
 - A replay's pages are dropped when the draft or the points change, and by every accepted `REVERT`. The points outlast a session, but not the connection.
 - The quotas are 1,000 each of axes, tables and limits, 100,000 operating points for a connection, and 64 KiB for a line.
-- While memory is short, `POINTS` and every edit but `DROP` get `ERR full`. A `REVERT` goes on, unless the session has edited one of the table's original axes. A reshape or a `REGRID` needs room for each table that it resamples, at its new size, and waits its turn behind those of other clients. A `CHECK`, `REPLAY`, `DRIFT` or `COMMIT` that there's no room for is refused, and can be tried again.
-- With every quota full, the server needs 256 MB. With less, a large reply while memory is short can reset its connection. An open session keeps the version that it began from in memory.
+- While memory is short, `POINTS` and every edit but `DROP` get `ERR full`. A `REVERT` goes on, unless the session has edited one of the table's original axes. A reshape or a `REGRID` needs room for each table that it resamples, at its new size, and waits its turn behind those of other clients. Any request that there's no room for is refused, even a read or a `DROP`, and can be tried again. A `COMMIT` gets `ERR unsaved` if it needs over 1 MB, and would take memory past 80% of the limit.
+- With every quota full, the server needs 256 MB. An open session keeps the version that it began from in memory.
 - A line that isn't a command closes the connection, unless a session is open. A line with no words gets `ERR unknown` too, but never closes it.
-- The server sends `BYE` and a reason before it closes a connection for an hour's silence, a line that's too long or takes over 30 s to arrive, a lack of room or a shutdown. An open session is then lost.
+- The server sends `BYE` and a reason before it closes a connection for an hour's silence, a line that's too long or takes over 30 s to arrive, a lack of room or a shutdown. An open session is then lost. A connection whose request outlasts a shutdown may be reset instead.

@@ -119,6 +119,15 @@ A commit can be refused with one of these. src/rejection.stet explains every oth
 | `limit lower upper speed load excess` | The lower table is too high there, by `excess` rounded up. |
 | `unsaved`, `uncertain` | The disk failed, or memory ran out. After `uncertain`, or no reply, the commit may or may not have been saved, so look at the tables. |
 
+## When memory is short
+`STET_MEMORY` sets the server's limit, as in `STET_MEMORY=256M`, which is enough with every quota full. Any request that there's no memory for gets `ERR full`, and a commit gets that or one of the last two reasons above. You keep your session, points and pages, and can try again once someone has committed or aborted.
+
+A reset can't be wholly ruled out, because receiving a line and sending a reply take a little memory that can't be refused. Your connection can be reset, with no `ERR` or `BYE`, and its session and points lost:
+- if the memory in use is within about 2 MB of seven eighths of the limit, or higher, while you're sending or being sent tens of kilobytes; or
+- at any request, if it's over fifteen sixteenths.
+
+Edits and points are refused from 70%, and a large commit at 80%, to keep clear of that. So it takes several clients' large requests at the same moment, or a limit well under 256 MB. Committed work is never at risk.
+
 ## Backing up and restoring
 **Stop the server first,** with SIGTERM (`kill`), and wait for it to exit. That ends every open session, so have people commit beforehand.
 
@@ -152,15 +161,16 @@ Proved, for every input:
   - together they'd pass a quota.
 - **Commits.** Only `COMMIT` saves anything, and it isn't confirmed unless the store says that it's saved. The saved rows read back as exactly what was merged and checked. The check refuses only a calibration that breaks a range, a slope or a limit.
 - **Saved data.** Starting from an empty folder, every saved calibration obeys its ranges, slopes and limits. So no lookup in one, at any speed and load, breaks a range or a limit.
+- **Replies.** Every earlier reply has been sent before any request but a quick one is begun, and only a quick one's reply is held back. It's only tested that `COMMIT` and the long requests don't count as quick.
 - **Panics.** No index or sum in the server's own code can fail, except that counting edits, commits or a replay's differences could pass 2^63. Four `panic` calls say what's assumed: that the saved parts agree, that there are fewer than 2^63 edits, and that a limit's excess and a drift each fit in 64 bits.
 
 Where the proofs stop:
 - They don't cover parsing, a reply's words and numbers, or which reason and place a refusal gives.
 - They cover the work behind each command, but not all of the code that calls it. It's only tested that `BEGIN` starts from the latest commit, that `LOOKUP` and `DRIFT` are given the right version and arguments, and that each edit reaches your draft and stays there.
 - They take the store's word that it keeps the rows it's given.
-- They suppose that there's enough memory and a working disk. Without those, a valid request can be refused.
+- They suppose that there's enough memory and a working disk. Without those, a valid request can be refused. It's proved that any refusal leaves your session, points and pages as they were, but only tested that a lack of memory leads to a refusal.
 - A commit finds others' changes by comparing the latest commit with the version that you began from. It's only tested that this catches what several commits in a row did, and that a table records the axes that it was regridded from. Work that has since been dropped can go unnoticed, as NOTES.md explains.
 
 Checked on every commit: the rows about to be saved agree with each other.
 
-The rest is only tested. That includes the other reading commands, `CHECK`, a replay's differences and pages, the order of `DRIFT`'s lines, that a session with every edit taken back makes no new revision, and that a commit is saved whole and survives a crash. The tests compare the server with a plain model, race sessions, simulate disk faults and cancel long requests. They also run the built server with every quota full, where a long request mustn't hold up other clients, and until it's out of memory and connections.
+The rest is only tested. That includes the other reading commands, `CHECK`, a replay's differences and pages, the order of `DRIFT`'s lines, that a session with every edit taken back makes no new revision, and that a commit is saved whole and survives a crash. The tests compare the server with a plain model, race sessions, simulate disk faults and cancel long requests. They also run the built server with every quota full, where a long request mustn't hold up other clients, and until it's out of memory and connections, where every client sends random requests. A script backs it up and restores it as described above.

@@ -1,7 +1,7 @@
 # Reviews
 
 ## 2027-01-08, a second review, of 491b3d4
-**One bug was found.**
+**One bug was found.** It has since been fixed, and the owner has settled both reviews' questions. README.md and NOTES.md say what holds now.
 
 ### Bug: when memory is short, `POINTS` can reset the connection and lose its session
 **Input.** Start a fresh server with `STET_MEMORY=256M`. Read each reply before sending the next request.
