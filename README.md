@@ -161,7 +161,7 @@ Proved, for every input:
   - together they'd pass a quota.
 - **Commits.** Only `COMMIT` saves anything, and it isn't confirmed unless the store says that it's saved. The saved rows read back as exactly what was merged and checked. The check refuses only a calibration that breaks a range, a slope or a limit.
 - **Saved data.** Starting from an empty folder, every saved calibration obeys its ranges, slopes and limits. So no lookup in one, at any speed and load, breaks a range or a limit.
-- **Replies.** Every earlier reply has been sent before any request but a quick one is begun, and only a quick one's reply is held back. It's only tested that `COMMIT` and the long requests don't count as quick.
+- **Replies.** Every earlier reply has been sent before any request but a quick one is begun. The code that sends a reply holds back only a quick one's. It's only tested that `COMMIT` and the long requests don't count as quick.
 - **Panics.** No index or sum in the server's own code can fail, except that counting edits, commits or a replay's differences could pass 2^63. Four `panic` calls say what's assumed: that the saved parts agree, that there are fewer than 2^63 edits, and that a limit's excess and a drift each fit in 64 bits.
 
 Where the proofs stop:
