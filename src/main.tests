@@ -18,23 +18,48 @@ fn send_all(connection: Str, requests: [Str]) {
   for request in requests { expect send(connection, request).starts_with("OK") }
 }
 
-// Commits three tables, of which spark and knock share both axes, and fuel shares just the loads.
-fn set_up() {
+// A test can add these parts to the setup. The first two each make an axis named coarse.
+const fuel_table = "AXIS coarse speed 1000 5000\nTABLE fuel coarse map 10 20 30 40"
+const coarse_axis = "AXIS coarse speed 1000 4000"
+const spark_range = "RANGE spark 0 400"
+const spark_limit = "LIMIT spark knock 10"
+
+// Commits revision 1, which has spark and knock on the axes rpm and map, and the given parts.
+fn set_up(parts: [Str]) {
   send_all("owner", [
     "BEGIN",
     "AXIS rpm speed 1000 2000 4000",
-    "AXIS coarse speed 1000 5000",
     "AXIS map load 200 600",
     "TABLE spark rpm map 100 200 300 50 120 260",
     "TABLE knock rpm map 320",
-    "TABLE fuel coarse map 10 20 30 40",
   ])
+  for requests in parts { send_all("owner", requests.lines()) }
   expect send("owner", "COMMIT") == "OK 1"
+}
+
+// Also opens a session for ann.
+fn set_up_and_begin(parts: [Str]) {
+  set_up(parts)
+  expect send("ann", "BEGIN") == "OK 1"
+}
+
+// The test runs once with ann first, and once with bo first.
+fn either_order() -> (Text, Text) { each(("ann", "bo"), ("bo", "ann")) }
+
+// Commits ann's and bo's sessions one after the other, and returns the replies in that order.
+fn commit_in_either_order() -> List<Text> {
+  (first, second) = either_order()
+  [send(first, "COMMIT"), send(second, "COMMIT")]
+}
+
+// Races ann's commit with bo's, and returns the replies sorted.
+fn commit_at_once() -> List<Text> {
+  simulate(only: [], () => tasks.map_index(2, i => send(["ann", "bo"][i], "COMMIT"))).sorted()
 }
 
 test "a commit survives a power failure, and an open session doesn't" {
   with_server(() => {
-    set_up()
+    set_up([fuel_table])
     send_all("ann", ["BEGIN", "TABLE boost rpm map 0"])
 
     power_loss()
@@ -50,7 +75,7 @@ test "a commit survives a power failure, and an open session doesn't" {
 
 test "a session sees the version that it began from and its own edits, and others see neither" {
   with_server(() => {
-    set_up()
+    set_up([fuel_table])
     expect send("ann", "BEGIN") == "OK 1"
     send_all("ann", ["TABLE boost rpm map 7"])
     expect send("bo", "LOOKUP boost 0 0") == "ERR missing table boost"
@@ -81,7 +106,7 @@ test "edits need a session, which a typo doesn't end, but an abort or a hang-up 
 
 test "when three sessions make the same table at once, one commits and the others conflict" {
   with_server(() => {
-    set_up()
+    set_up([fuel_table])
     for i in 0..3 { send_all("client{i}", ["BEGIN", "TABLE boost rpm map {i}"]) }
     replies = simulate(only: [], () => tasks.map_index(3, i => send("client{i}", "COMMIT")))
     expect replies.sorted() == ["ERR conflict table boost", "ERR conflict table boost", "OK 2"]
@@ -92,7 +117,7 @@ test "when three sessions make the same table at once, one commits and the other
 
 test "a session sets, scales and smooths regions" {
   with_server(() => {
-    set_up()
+    set_up([fuel_table])
     send_all("ann", ["BEGIN"])
     expect send("ann", "SET spark 2000 * 400 300") == "OK 2"
     expect send("ann", "SCALE spark 1500..4000 600 1.1") == "OK 2"
@@ -106,29 +131,25 @@ test "a session sets, scales and smooths regions" {
 
 test "edits to one table conflict, even if one leaves its cells as they were" {
   with_server(() => {
-    set_up()
+    set_up([fuel_table])
     send_all("ann", ["BEGIN", "SET knock * * 320"])
     send_all("bo", ["BEGIN", "SET knock 1000 200 300"])
-    (first, second) = each(("ann", "bo"), ("bo", "ann"))
-    expect send(first, "COMMIT") == "OK 2"
-    expect send(second, "COMMIT") == "ERR conflict table knock"
+    expect commit_in_either_order() == ["OK 2", "ERR conflict table knock"]
   })
 }
 
 test "making a table again as it was conflicts with an edit to it, whichever is committed first" {
   with_server(() => {
-    set_up()
+    set_up([fuel_table])
     send_all("ann", ["BEGIN", "DROP TABLE knock", "TABLE knock rpm map 320"])
     send_all("bo", ["BEGIN", each("SET knock * * 400", "MOVE rpm 2000 2500", "DROP TABLE knock")])
-    (first, second) = each(("ann", "bo"), ("bo", "ann"))
-    expect send(first, "COMMIT") == "OK 2"
-    expect send(second, "COMMIT") == "ERR conflict table knock"
+    expect commit_in_either_order() == ["OK 2", "ERR conflict table knock"]
   })
 }
 
 test "an edit conflicts with a table that one commit dropped and another made again as it was" {
   with_server(() => {
-    set_up()
+    set_up([fuel_table])
     send_all("ann", ["BEGIN", "SET fuel * * 0"])
     send_all("bo", ["BEGIN", "DROP TABLE fuel", "COMMIT"])
     send_all("bo", ["BEGIN", "TABLE fuel coarse map 10 20 30 40", "COMMIT"])
@@ -138,7 +159,7 @@ test "an edit conflicts with a table that one commit dropped and another made ag
 
 test "a table that's made and dropped in one session leaves nothing to commit" {
   with_server(() => {
-    set_up()
+    set_up([fuel_table])
     send_all("ann", ["BEGIN", "TABLE boost rpm map 0", "DROP TABLE boost"])
     expect send("ann", "COMMIT") == "OK 1"
   })
@@ -146,7 +167,7 @@ test "a table that's made and dropped in one session leaves nothing to commit" {
 
 test "moving a point resamples every table on that axis, and no other" {
   with_server(() => {
-    set_up()
+    set_up([fuel_table])
     send_all("ann", ["BEGIN"])
     expect send("ann", "MOVE rpm 2000 4000") == "ERR order"
     expect send("ann", "MOVE rpm 2000 2500") == "OK 2"
@@ -161,7 +182,7 @@ test "moving a point resamples every table on that axis, and no other" {
 
 test "an axis change and an edit to a table on it conflict, whichever is committed first" {
   with_server(() => {
-    set_up()
+    set_up([fuel_table])
     (edit_request, part) = each(
       ("SET knock 1000 200 300", "table knock"),
       ("TABLE boost rpm map 0", "table boost"),
@@ -169,19 +190,16 @@ test "an axis change and an edit to a table on it conflict, whichever is committ
     )
     send_all("ann", ["BEGIN", "MOVE rpm 2000 2500"])
     send_all("bo", ["BEGIN", edit_request])
-    replies = simulate(only: [], () => tasks.map_index(2, i => send(["ann", "bo"][i], "COMMIT")))
-    expect replies.sorted() == ["ERR conflict {part}", "OK 2"]
+    expect commit_at_once() == ["ERR conflict {part}", "OK 2"]
   })
 }
 
 test "an axis change doesn't conflict with edits to other tables" {
   with_server(() => {
-    set_up()
+    set_up([fuel_table])
     send_all("ann", ["BEGIN", "MOVE rpm 2000 2500"])
     send_all("bo", ["BEGIN", "SCALE fuel * * 2"])
-    (first, second) = each(("ann", "bo"), ("bo", "ann"))
-    expect send(first, "COMMIT") == "OK 2"
-    expect send(second, "COMMIT") == "OK 3"
+    expect commit_in_either_order() == ["OK 2", "OK 3"]
     expect send("owner", "LOOKUP fuel 5000 600") == "OK 80"
     expect send("owner", "LOOKUP spark 2000 200") == "OK 183"
   })
@@ -189,7 +207,7 @@ test "an axis change doesn't conflict with edits to other tables" {
 
 test "a commit is refused while it breaks a range or a slope, and the session can mend it" {
   with_server(() => {
-    set_up()
+    set_up([fuel_table])
     send_all("owner", [
       "BEGIN",
       "RANGE spark 50 300",
@@ -218,7 +236,7 @@ test "a commit is refused while it breaks a range or a slope, and the session ca
 
 test "a move is refused if rounding makes a resampled table too steep" {
   with_server(() => {
-    set_up()
+    set_up([fuel_table])
     send_all("owner", ["BEGIN", "SLOPE spark speed 1 10", "COMMIT"])
     send_all("ann", ["BEGIN", "MOVE rpm 2000 1005"])
     expect send("ann", "COMMIT") == "ERR slope spark speed 1005 200 1"
@@ -228,19 +246,18 @@ test "a move is refused if rounding makes a resampled table too steep" {
 
 test "two changes that each keep a limit, but break it together, aren't both committed" {
   with_server(() => {
-    set_up()
+    set_up([fuel_table])
     send_all("owner", ["BEGIN", "LIMIT spark knock 5", "COMMIT"])
     send_all("ann", ["BEGIN", "SET spark 4000 200 315"])
     send_all("bo", ["BEGIN", "SET knock * * 305"])
     for client in ["ann", "bo"] { expect send(client, "CHECK") == "LIST 0" }
-    replies = simulate(only: [], () => tasks.map_index(2, i => send(["ann", "bo"][i], "COMMIT")))
-    expect replies.sorted() == ["ERR limit spark knock 4000 200 15", "OK 3"]
+    expect commit_at_once() == ["ERR limit spark knock 4000 200 15", "OK 3"]
   })
 }
 
 test "a move is refused if it takes away the peak of a table that limits another" {
   with_server(() => {
-    set_up()
+    set_up([fuel_table])
     send_all("owner", [
       "BEGIN",
       "SET fuel * * 0 400 0 400",
@@ -257,7 +274,7 @@ test "a move is refused if it takes away the peak of a table that limits another
 
 test "a replay compares a draft with the version that it began from, until either input changes" {
   with_server(() => {
-    set_up()
+    set_up([fuel_table])
     expect send("ann", "POINTS 2000 200 3000 200 2000 600 2000 200") == "OK 3"
     expect send("ann", "REPLAY") == "ERR no_session"
     send_all("ann", ["BEGIN", "MOVE rpm 2000 2500"])
@@ -274,7 +291,7 @@ test "a replay compares a draft with the version that it began from, until eithe
 
 test "a part can be dropped once nothing needs it, and stays dropped" {
   with_server(() => {
-    set_up()
+    set_up([fuel_table])
     send_all("ann", ["BEGIN", "LIMIT fuel knock 0", "COMMIT", "BEGIN"])
     expect send("ann", "DROP AXIS coarse") == "ERR in_use table fuel"
     expect send("ann", "DROP TABLE fuel") == "ERR in_use limit fuel knock"
@@ -293,7 +310,7 @@ test "a part can be dropped once nothing needs it, and stays dropped" {
 
 test "a drop conflicts with a concurrent use of that part, whichever is committed first" {
   with_server(() => {
-    set_up()
+    set_up([fuel_table])
     (use, part) = each(
       ("SET fuel * * 1", "table fuel"),
       ("LIMIT fuel knock 0", "limit fuel knock"),
@@ -301,7 +318,7 @@ test "a drop conflicts with a concurrent use of that part, whichever is committe
     )
     send_all("ann", ["BEGIN", "DROP TABLE fuel", "DROP AXIS coarse"])
     send_all("bo", ["BEGIN", use])
-    (first, second) = each(("ann", "bo"), ("bo", "ann"))
+    (first, second) = either_order()
     expect send(first, "COMMIT") == "OK 2"
     expect send(second, "CHECK") == "ERR conflict {part}"
     expect send(second, "COMMIT") == "ERR conflict {part}"
@@ -310,7 +327,7 @@ test "a drop conflicts with a concurrent use of that part, whichever is committe
 
 test "two changes to one limit conflict" {
   with_server(() => {
-    set_up()
+    set_up([fuel_table])
     send_all("ann", ["BEGIN", "LIMIT spark knock 5"])
     send_all("bo", ["BEGIN", "LIMIT spark knock 0", "COMMIT"])
     expect send("ann", "COMMIT") == "ERR conflict limit spark knock"
@@ -319,13 +336,11 @@ test "two changes to one limit conflict" {
 
 test "setting a limit as it was conflicts with a change to it, whichever is committed first" {
   with_server(() => {
-    set_up()
+    set_up([fuel_table])
     send_all("owner", ["BEGIN", "LIMIT spark knock 5", "COMMIT"])
     send_all("ann", ["BEGIN", "LIMIT spark knock 5"])
     send_all("bo", ["BEGIN", each("DROP LIMIT spark knock", "LIMIT spark knock -100")])
-    (first, second) = each(("bo", "ann"), ("ann", "bo"))
-    expect send(first, "COMMIT") == "OK 3"
-    expect send(second, "COMMIT") == "ERR conflict limit spark knock"
+    expect commit_in_either_order() == ["OK 3", "ERR conflict limit spark knock"]
   })
 }
 
@@ -334,15 +349,13 @@ test "making an axis again as it was conflicts with a change to it, whichever is
     send_all("owner", ["BEGIN", "AXIS rpm speed 1000 2000", "COMMIT"])
     send_all("ann", ["BEGIN", "DROP AXIS rpm", "AXIS rpm speed 1000 2000"])
     send_all("bo", ["BEGIN", each("DROP AXIS rpm", "MOVE rpm 2000 2500")])
-    (first, second) = each(("bo", "ann"), ("ann", "bo"))
-    expect send(first, "COMMIT") == "OK 2"
-    expect send(second, "COMMIT") == "ERR conflict axis rpm"
+    expect commit_in_either_order() == ["OK 2", "ERR conflict axis rpm"]
   })
 }
 
 test "moving a point there and back conflicts with a new table on its axis" {
   with_server(() => {
-    set_up()
+    set_up([fuel_table])
     send_all("ann", ["BEGIN", "TABLE boost rpm map 0"])
     send_all("bo", ["BEGIN", "MOVE rpm 2000 2500"])
     if each(true, false) { send_all("bo", ["COMMIT", "BEGIN"]) }
@@ -353,7 +366,7 @@ test "moving a point there and back conflicts with a new table on its axis" {
 
 test "a refused edit says why, and leaves nothing to commit" {
   with_server(() => {
-    set_up()
+    set_up([fuel_table])
     (request, reason) = each(
       ("AXIS rpm speed 1 2", "exists axis rpm"),
       ("TABLE boost map rpm 0", "quantity"),
@@ -368,25 +381,9 @@ test "a refused edit says why, and leaves nothing to commit" {
   })
 }
 
-// Commits spark and knock on the same axes, a limit between them and a spare axis. It leaves ann
-// with a session open.
-fn set_up_to_reshape() {
-  send_all("ann", [
-    "BEGIN",
-    "AXIS rpm speed 1000 2000 4000",
-    "AXIS coarse speed 1000 4000",
-    "AXIS map load 200 600",
-    "TABLE spark rpm map 100 200 300 50 120 260",
-    "TABLE knock rpm map 320",
-    "LIMIT spark knock 10",
-  ])
-  expect send("ann", "COMMIT") == "OK 1"
-  expect send("ann", "BEGIN") == "OK 1"
-}
-
 test "inserted points are interpolated or hold the edge, and are saved" {
   with_server(() => {
-    set_up_to_reshape()
+    set_up_and_begin([coarse_axis, spark_limit])
     shown = "LIST 3\nspeeds 1000 2000 3000 4000 5000\nload 200 100 200 250 300 300\nload 600 50 120 190 260 260"
     expect send("ann", "INSERT rpm 5000 3000") == "OK 2"
     expect send("ann", "SHOW spark") == shown
@@ -401,7 +398,7 @@ test "inserted points are interpolated or hold the edge, and are saved" {
 
 test "drift shows what a removal or any other edit cost, and keeps a replay's pages" {
   with_server(() => {
-    set_up_to_reshape()
+    set_up_and_begin([coarse_axis, spark_limit])
     expect send("ann", "REMOVE rpm 2000") == "OK 2"
     send_all("ann", ["POINTS 2000 200"])
     expect send("ann", "REPLAY") == "OK 1 1"
@@ -416,7 +413,7 @@ test "drift shows what a removal or any other edit cost, and keeps a replay's pa
 
 test "drift leaves out new tables, dropped ones and others' commits" {
   with_server(() => {
-    set_up()
+    set_up([fuel_table])
     send_all("ann", ["BEGIN", "TABLE boost rpm map 7", "DROP TABLE fuel"])
     send_all("bo", ["BEGIN", "SET knock * * 0", "COMMIT"])
     expect send("ann", "DRIFT") == "LIST 0"
@@ -427,7 +424,7 @@ test "drift leaves out new tables, dropped ones and others' commits" {
 
 test "respacing an axis resamples its tables once" {
   with_server(() => {
-    set_up_to_reshape()
+    set_up_and_begin([coarse_axis, spark_limit])
     expect send("ann", "RESPACE rpm 500 2500 3000 3500") == "OK 2"
     expect send("ann", "SHOW spark")
       == "LIST 3\nspeeds 500 2500 3000 3500\nload 200 100 225 250 275\nload 600 50 155 190 225"
@@ -437,7 +434,7 @@ test "respacing an axis resamples its tables once" {
 
 test "an insertion isn't committed if its rounding breaks a slope" {
   with_server(() => {
-    set_up_to_reshape()
+    set_up_and_begin([coarse_axis, spark_limit])
     send_all("ann", ["SLOPE spark speed 1 10"])
     expect send("ann", "CHECK") == "LIST 0"
     expect send("ann", "INSERT rpm 1005") == "OK 2"
@@ -448,7 +445,7 @@ test "an insertion isn't committed if its rounding breaks a slope" {
 
 test "a reshape conflicts as a move does, even if the points end up as they were" {
   with_server(() => {
-    set_up_to_reshape()
+    set_up_and_begin([coarse_axis, spark_limit])
     send_all("ann", each("RESPACE rpm 1000 2000 4000", "INSERT rpm 9\nREMOVE rpm 9").lines())
     (request, part) = each(
       ("SET knock * * 330", "table knock"),
@@ -456,15 +453,13 @@ test "a reshape conflicts as a move does, even if the points end up as they were
       ("REMOVE rpm 2000", "axis rpm"),
     )
     send_all("bo", ["BEGIN", request])
-    (first, second) = each(("ann", "bo"), ("bo", "ann"))
-    expect send(first, "COMMIT") == "OK 2"
-    expect send(second, "COMMIT") == "ERR conflict {part}"
+    expect commit_in_either_order() == ["OK 2", "ERR conflict {part}"]
   })
 }
 
 test "a regridded table keeps its rules, and follows only its new axes" {
   with_server(() => {
-    set_up_to_reshape()
+    set_up_and_begin([coarse_axis, spark_limit])
     shown = "LIST 4\nspeeds 1000 4000\nload 200 100 300\nload 300 88 290\nload 600 50 260"
     send_all("ann", ["RANGE spark 0 400", "AXIS air load 200 300 600"])
     expect send("ann", "REGRID spark coarse air") == "OK"
@@ -482,7 +477,7 @@ test "a regridded table keeps its rules, and follows only its new axes" {
 
 test "a regrid isn't committed if it breaks a limit" {
   with_server(() => {
-    set_up_to_reshape()
+    set_up_and_begin([coarse_axis, spark_limit])
     send_all("ann", ["SET knock * * 110 210 310 110 210 310"])
     expect send("ann", "COMMIT") == "OK 2"
     send_all("ann", ["BEGIN", "REGRID knock coarse map"])
@@ -492,7 +487,7 @@ test "a regrid isn't committed if it breaks a limit" {
 
 test "a regrid conflicts with a change to its old or new axis, whichever is committed first" {
   with_server(() => {
-    set_up_to_reshape()
+    set_up_and_begin([coarse_axis, spark_limit])
     send_all("bo", ["BEGIN"])
     send_all("ann", ["REGRID spark coarse map"])
     (request, reply) = each(
@@ -503,38 +498,33 @@ test "a regrid conflicts with a change to its old or new axis, whichever is comm
       ("REGRID spark rpm map", "OK"),
     )
     expect send("bo", request) == reply
-    (first, second) = each(("ann", "bo"), ("bo", "ann"))
-    expect send(first, "COMMIT") == "OK 2"
-    expect send(second, "COMMIT") == "ERR conflict table spark"
+    expect commit_in_either_order() == ["OK 2", "ERR conflict table spark"]
   })
 }
 
 test "two tables can be regridded onto one axis at once" {
   with_server(() => {
-    set_up_to_reshape()
+    set_up_and_begin([coarse_axis, spark_limit])
     send_all("ann", ["REGRID spark coarse map"])
     send_all("bo", ["BEGIN", "REGRID knock coarse map"])
-    replies = simulate(only: [], () => tasks.map_index(2, i => send(["ann", "bo"][i], "COMMIT")))
-    expect replies.sorted() == ["OK 2", "OK 3"]
+    expect commit_at_once() == ["OK 2", "OK 3"]
   })
 }
 
 test "a regrid doesn't conflict over an axis that its table was on only partway through" {
   with_server(() => {
-    set_up_to_reshape()
+    set_up_and_begin([coarse_axis, spark_limit])
     send_all("ann", ["REGRID spark coarse map", "REGRID spark rpm map"])
     send_all("ann", ["TABLE boost coarse map 0", "REGRID boost rpm map"])
     send_all("bo", ["BEGIN", each("INSERT coarse 3000", "DROP AXIS coarse")])
-    (first, second) = each(("ann", "bo"), ("bo", "ann"))
-    expect send(first, "COMMIT") == "OK 2"
-    expect send(second, "COMMIT") == "OK 3"
+    expect commit_in_either_order() == ["OK 2", "OK 3"]
   })
 }
 
 // Neither ann's draft nor the latest commit has the table on her axis.
 test "a regrid conflicts with a change to an axis that its table has been on since BEGIN" {
   with_server(() => {
-    set_up_to_reshape()
+    set_up_and_begin([coarse_axis, spark_limit])
     change = each("INSERT coarse 3000", "DROP AXIS coarse")
     (arrival, name) =
       each(("REGRID spark coarse map", "spark"), ("TABLE boost coarse map 0", "boost"))
@@ -551,7 +541,7 @@ test "a regrid conflicts with a change to an axis that its table has been on sin
 
 test "a regrid doesn't conflict once its table has been dropped" {
   with_server(() => {
-    set_up_to_reshape()
+    set_up_and_begin([coarse_axis, spark_limit])
     send_all("ann", ["INSERT coarse 3000"])
     send_all("bo", ["BEGIN", "TABLE boost coarse map 0", "COMMIT"])
     send_all("bo", ["BEGIN", "REGRID boost rpm map", "COMMIT"])
@@ -562,7 +552,7 @@ test "a regrid doesn't conflict once its table has been dropped" {
 
 test "a refused reshape or regrid says why, and leaves nothing to commit" {
   with_server(() => {
-    set_up_to_reshape()
+    set_up_and_begin([coarse_axis, spark_limit])
     expect send("ann", "INSERT rpm 3000 2000") == "ERR order"
     expect send("ann", "RESPACE rpm 2000 1000") == "ERR order"
     expect send("ann", "REMOVE rpm 2500") == "ERR no_point"
@@ -579,28 +569,11 @@ test "a refused reshape or regrid says why, and leaves nothing to commit" {
   })
 }
 
-// Commits spark and knock on the same axes, a range, a limit and a spare axis. It leaves ann with a
-// session open.
-fn set_up_to_revert() {
-  send_all("ann", [
-    "BEGIN",
-    "AXIS rpm speed 1000 2000 4000",
-    "AXIS coarse speed 1000 4000",
-    "AXIS map load 200 600",
-    "TABLE spark rpm map 100 200 300 50 120 260",
-    "TABLE knock rpm map 320",
-    "RANGE spark 0 400",
-    "LIMIT spark knock 10",
-  ])
-  expect send("ann", "COMMIT") == "OK 1"
-  expect send("ann", "BEGIN") == "OK 1"
-}
-
 const original_spark = "LIST 3\nspeeds 1000 2000 4000\nload 200 100 200 300\nload 600 50 120 260"
 
 test "a revert restores a table's cells, range and slopes, and keeps the work on others" {
   with_server(() => {
-    set_up_to_revert()
+    set_up_and_begin([coarse_axis, spark_range, spark_limit])
     send_all("ann", [
       "SMOOTH spark * *",
       "RANGE spark 0 500",
@@ -617,7 +590,7 @@ test "a revert restores a table's cells, range and slopes, and keeps the work on
 
 test "a revert takes back a regrid, drops a replay's pages and leaves nothing to commit" {
   with_server(() => {
-    set_up_to_revert()
+    set_up_and_begin([coarse_axis, spark_range, spark_limit])
     send_all("ann", ["REGRID spark coarse map", "POINTS 2000 200"])
     expect send("ann", "REPLAY") == "OK 1 1"
     expect send("ann", "REVERT spark") == "OK"
@@ -629,7 +602,7 @@ test "a revert takes back a regrid, drops a replay's pages and leaves nothing to
 }
 
 fn conflict_and_revert() {
-  set_up_to_revert()
+  set_up_and_begin([coarse_axis, spark_range, spark_limit])
   send_all("bo", ["BEGIN", "SET spark 1000 200 90"])
   expect send("bo", "COMMIT") == "OK 2"
   send_all("ann", ["SET spark 1000 200 110", "SET knock * * 330"])
@@ -657,7 +630,7 @@ test "an edit after a revert conflicts again, even if it changes no value" {
 
 test "a reverted table doesn't conflict with any change to it or its axes, in either order" {
   with_server(() => {
-    set_up_to_revert()
+    set_up_and_begin([coarse_axis, spark_range, spark_limit])
     send_all("ann", ["REGRID spark coarse map", "REVERT spark", "AXIS air load 1 2"])
     send_all("bo", ["BEGIN"])
     send_all(
@@ -670,15 +643,14 @@ test "a reverted table doesn't conflict with any change to it or its axes, in ei
       ).lines(),
     )
     shown = send("bo", "SHOW spark")
-    replies = simulate(only: [], () => tasks.map_index(2, i => send(["ann", "bo"][i], "COMMIT")))
-    expect replies.sorted() == ["OK 2", "OK 3"]
+    expect commit_at_once() == ["OK 2", "OK 3"]
     expect send("ann", "SHOW spark") == shown
   })
 }
 
 test "a revert isn't committed if it breaks a limit" {
   with_server(() => {
-    set_up_to_revert()
+    set_up_and_begin([coarse_axis, spark_range, spark_limit])
     send_all("ann", ["SET knock * * 400", "SET spark 4000 200 380", "LIMIT spark knock 20"])
     expect send("ann", "CHECK") == "LIST 0"
     expect send("ann", "REVERT knock") == "OK"
@@ -688,7 +660,7 @@ test "a revert isn't committed if it breaks a limit" {
 
 test "a dropped table can be reverted once it's made again, and its limit stays dropped" {
   with_server(() => {
-    set_up_to_revert()
+    set_up_and_begin([coarse_axis, spark_range, spark_limit])
     send_all("ann", ["DROP LIMIT spark knock", "DROP TABLE spark"])
     expect send("ann", "REVERT spark") == "ERR missing table spark"
     send_all("ann", ["TABLE spark coarse map 7"])
@@ -700,7 +672,7 @@ test "a dropped table can be reverted once it's made again, and its limit stays 
 
 test "a revert isn't an edit, and needs a session and one table that it began with" {
   with_server(() => {
-    set_up_to_revert()
+    set_up_and_begin([coarse_axis, spark_range, spark_limit])
     expect send("ann", "REVERT knock") == "OK"
     expect send("ann", "COMMIT") == "OK 1"
     expect send("ann", "REVERT knock") == "ERR no_session"
@@ -712,7 +684,7 @@ test "a revert isn't an edit, and needs a session and one table that it began wi
 
 test "a revert is refused, and changes nothing, if one of the table's old axes is gone or differs" {
   with_server(() => {
-    set_up_to_revert()
+    set_up_and_begin([coarse_axis, spark_range, spark_limit])
     drop_rpm = "REGRID spark coarse map\nREGRID knock coarse map\nDROP AXIS rpm"
     (requests, reason) = each(
       ("MOVE rpm 2000 2500", "changed axis rpm"),
@@ -740,7 +712,7 @@ const round_trips: List<Text> = [
 
 test "once an axis has its old points again, a revert restores what resampling lost" {
   with_server(() => {
-    set_up_to_revert()
+    set_up_and_begin([coarse_axis, spark_range, spark_limit])
     send_all("ann", round_trips[each(0..round_trips.size)].lines())
     send_all("ann", ["RANGE spark 0 500"])
     expect send("ann", "SHOW spark") != original_spark
@@ -757,19 +729,17 @@ test "once an axis has its old points again, a revert restores what resampling l
 
 test "a revert doesn't hide an axis change from an edit to its table, whichever is committed first" {
   with_server(() => {
-    set_up_to_revert()
+    set_up_and_begin([coarse_axis, spark_range, spark_limit])
     send_all("ann", round_trips[each(0..round_trips.size)].lines())
     send_all("ann", ["REVERT spark"])
     send_all("bo", ["BEGIN", each("SET spark * * 5", "REGRID spark coarse map")])
-    (first, second) = each(("ann", "bo"), ("bo", "ann"))
-    expect send(first, "COMMIT") == "OK 2"
-    expect send(second, "COMMIT") == "ERR conflict table spark"
+    expect commit_in_either_order() == ["OK 2", "ERR conflict table spark"]
   })
 }
 
 test "a revert keeps a change to an axis that its table was on only partway through" {
   with_server(() => {
-    set_up_to_revert()
+    set_up_and_begin([coarse_axis, spark_range, spark_limit])
     send_all("ann", ["REGRID spark coarse map", "INSERT coarse 3000", "REVERT spark"])
     send_all("bo", ["BEGIN", "SET spark * * 5", "COMMIT"])
     expect send("ann", "COMMIT") == "OK 3"
@@ -777,23 +747,9 @@ test "a revert keeps a change to an axis that its table was on only partway thro
   })
 }
 
-// Commits spark and knock on the same axes, a range and a limit.
-fn set_up_small() {
-  send_all("ann", [
-    "BEGIN",
-    "AXIS rpm speed 1000 2000 4000",
-    "AXIS map load 200 600",
-    "TABLE spark rpm map 100 200 300 50 120 260",
-    "TABLE knock rpm map 320",
-    "RANGE spark 0 400",
-    "LIMIT spark knock 10",
-  ])
-  expect send("ann", "COMMIT") == "OK 1"
-}
-
 test "a replay with no points is refused, and makes no pages" {
   with_server(() => {
-    set_up_small()
+    set_up([spark_range, spark_limit])
     send_all("ann", ["BEGIN", "SCALE spark * * 0.5"])
     expect send("ann", "REPLAY") == "ERR empty"
     expect send("ann", "REPLAY spark") == "ERR empty"
@@ -814,7 +770,7 @@ test "a replay with no points is refused, and makes no pages" {
 // These are the steps that README.md gives.
 test "a spare axis keeps one table's work while another is reverted after a reshape" {
   with_server(() => {
-    set_up_small()
+    set_up([spark_range, spark_limit])
     send_all("ann", ["BEGIN", "INSERT rpm 3000", "SET knock 3000 * 390", "SMOOTH spark * *"])
     expect send("ann", "REVERT spark") == "ERR changed axis rpm"
     knock = send("ann", "SHOW knock")
@@ -852,7 +808,7 @@ fn view(connection: Str) -> List<Text> {
 // sync, at each write and sync in turn.
 test "whatever fails, an axis and its tables are saved together, and a confirmed commit is kept" {
   with_server(() => {
-    set_up()
+    set_up([fuel_table])
     before = view("owner")
     send_all("ann", ["BEGIN", "MOVE rpm 2000 2500"])
     after = view("ann")
@@ -891,7 +847,7 @@ test "a commit that can't be saved isn't seen, and can be tried again" {
 // Work takes no time in a scene, so the long request is a commit to a slow disk.
 test "no reply waits for a long request that was sent after it" {
   with_server(() => {
-    set_up_small()
+    set_up([spark_range, spark_limit])
     send_all("ann", ["BEGIN", "SET spark 1000 200 90"])
     (requests, replies) = each(
       ("COMMIT\nBEGIN\nSET knock * * 330", "OK 2\nOK 2\nOK 6"),
@@ -926,7 +882,7 @@ test "a line that isn't a command closes the connection, and the lines after it 
 
 test "a line with no words is refused, and keeps the connection and its points" {
   with_server(() => {
-    set_up_small()
+    set_up([spark_range, spark_limit])
     send_all("ann", ["POINTS 2000 200"])
     for line in ["", "   ", "\r", "\t \r\u{c}"] { expect send("ann", line) == "ERR unknown" }
     expect send("ann", "BEGIN") == "OK 1"
