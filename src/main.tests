@@ -1,61 +1,13 @@
 // These tests run the real main on a simulated network, disk and clock.
-import tasks
 import server/scenarios {
-  checkpoint, close, set_disk_fault, power_loss, send_sigterm, wait, start, write_bytes,
+  checkpoint, close, power_loss, send_sigterm, set_disk_fault, start, wait, write_bytes,
+}
+import ./scenes/helpers {
+  coarse_axis, commit_at_once, fuel_table, round_trips, send, send_all, set_up, set_up_and_begin,
+  spark_limit, spark_range, view, with_server,
 }
 
 with scenarios
-
-fn with_server(scenario: fn()) { scenarios.run(main, settings: ["--port", "8090"], scenario) }
-
-// Sends a request on the named connection, which stays open. Returns the reply, which is empty if
-// there wasn't one.
-fn send(connection: Str, request: Str) -> Text {
-  write_bytes(connection, "{request}\n", 10s).bytes().utf8_lossy().trim_end()
-}
-
-fn send_all(connection: Str, requests: [Str]) {
-  for request in requests { expect send(connection, request).starts_with("OK") }
-}
-
-// A test can add these parts to the setup. The first two each make an axis named coarse.
-const fuel_table = "AXIS coarse speed 1000 5000\nTABLE fuel coarse map 10 20 30 40"
-const coarse_axis = "AXIS coarse speed 1000 4000"
-const spark_range = "RANGE spark 0 400"
-const spark_limit = "LIMIT spark knock 10"
-
-// Commits revision 1, which has spark and knock on the axes rpm and map, and the given parts.
-fn set_up(parts: [Str]) {
-  send_all("owner", [
-    "BEGIN",
-    "AXIS rpm speed 1000 2000 4000",
-    "AXIS map load 200 600",
-    "TABLE spark rpm map 100 200 300 50 120 260",
-    "TABLE knock rpm map 320",
-  ])
-  for requests in parts { send_all("owner", requests.lines()) }
-  expect send("owner", "COMMIT") == "OK 1"
-}
-
-// Also opens a session for ann.
-fn set_up_and_begin(parts: [Str]) {
-  set_up(parts)
-  expect send("ann", "BEGIN") == "OK 1"
-}
-
-// The test runs once with ann first, and once with bo first.
-fn either_order() -> (Text, Text) { each(("ann", "bo"), ("bo", "ann")) }
-
-// Commits ann's and bo's sessions one after the other, and returns the replies in that order.
-fn commit_in_either_order() -> List<Text> {
-  (first, second) = either_order()
-  [send(first, "COMMIT"), send(second, "COMMIT")]
-}
-
-// Races ann's commit with bo's, and returns the replies sorted.
-fn commit_at_once() -> List<Text> {
-  simulate(only: [], () => tasks.map_index(2, i => send(["ann", "bo"][i], "COMMIT"))).sorted()
-}
 
 test "a commit survives a power failure, and an open session doesn't" {
   with_server(() => {
@@ -104,17 +56,6 @@ test "edits need a session, which a typo doesn't end, but an abort or a hang-up 
   })
 }
 
-test "when three sessions make the same table at once, one commits and the others conflict" {
-  with_server(() => {
-    set_up([fuel_table])
-    for i in 0..3 { send_all("client{i}", ["BEGIN", "TABLE boost rpm map {i}"]) }
-    replies = simulate(only: [], () => tasks.map_index(3, i => send("client{i}", "COMMIT")))
-    expect replies.sorted() == ["ERR conflict table boost", "ERR conflict table boost", "OK 2"]
-    winner = replies.find("OK 2") else panic("one has committed")
-    expect send("owner", "LOOKUP boost 0 0") == "OK {winner}"
-  })
-}
-
 test "a session sets, scales and smooths regions" {
   with_server(() => {
     set_up([fuel_table])
@@ -126,34 +67,6 @@ test "a session sets, scales and smooths regions" {
     expect send("ann", "COMMIT") == "OK 2"
     expect send("bo", "SHOW spark")
       == "LIST 3\nspeeds 1000 2000 4000\nload 200 100 283 300\nload 600 50 330 286"
-  })
-}
-
-test "edits to one table conflict, even if one leaves its cells as they were" {
-  with_server(() => {
-    set_up([fuel_table])
-    send_all("ann", ["BEGIN", "SET knock * * 320"])
-    send_all("bo", ["BEGIN", "SET knock 1000 200 300"])
-    expect commit_in_either_order() == ["OK 2", "ERR conflict table knock"]
-  })
-}
-
-test "making a table again as it was conflicts with an edit to it, whichever is committed first" {
-  with_server(() => {
-    set_up([fuel_table])
-    send_all("ann", ["BEGIN", "DROP TABLE knock", "TABLE knock rpm map 320"])
-    send_all("bo", ["BEGIN", each("SET knock * * 400", "MOVE rpm 2000 2500", "DROP TABLE knock")])
-    expect commit_in_either_order() == ["OK 2", "ERR conflict table knock"]
-  })
-}
-
-test "an edit conflicts with a table that one commit dropped and another made again as it was" {
-  with_server(() => {
-    set_up([fuel_table])
-    send_all("ann", ["BEGIN", "SET fuel * * 0"])
-    send_all("bo", ["BEGIN", "DROP TABLE fuel", "COMMIT"])
-    send_all("bo", ["BEGIN", "TABLE fuel coarse map 10 20 30 40", "COMMIT"])
-    expect send("ann", "COMMIT") == "ERR conflict table fuel"
   })
 }
 
@@ -177,31 +90,6 @@ test "moving a point resamples every table on that axis, and no other" {
     expect send("bo", "SHOW knock")
       == "LIST 3\nspeeds 1000 2500 4000\nload 200 320 320 320\nload 600 320 320 320"
     expect send("bo", "SHOW fuel") == "LIST 3\nspeeds 1000 5000\nload 200 10 20\nload 600 30 40"
-  })
-}
-
-test "an axis change and an edit to a table on it conflict, whichever is committed first" {
-  with_server(() => {
-    set_up([fuel_table])
-    (edit_request, part) = each(
-      ("SET knock 1000 200 300", "table knock"),
-      ("TABLE boost rpm map 0", "table boost"),
-      ("MOVE rpm 4000 5000", "axis rpm"),
-    )
-    send_all("ann", ["BEGIN", "MOVE rpm 2000 2500"])
-    send_all("bo", ["BEGIN", edit_request])
-    expect commit_at_once() == ["ERR conflict {part}", "OK 2"]
-  })
-}
-
-test "an axis change doesn't conflict with edits to other tables" {
-  with_server(() => {
-    set_up([fuel_table])
-    send_all("ann", ["BEGIN", "MOVE rpm 2000 2500"])
-    send_all("bo", ["BEGIN", "SCALE fuel * * 2"])
-    expect commit_in_either_order() == ["OK 2", "OK 3"]
-    expect send("owner", "LOOKUP fuel 5000 600") == "OK 80"
-    expect send("owner", "LOOKUP spark 2000 200") == "OK 183"
   })
 }
 
@@ -308,62 +196,6 @@ test "a part can be dropped once nothing needs it, and stays dropped" {
   })
 }
 
-test "a drop conflicts with a concurrent use of that part, whichever is committed first" {
-  with_server(() => {
-    set_up([fuel_table])
-    (use, part) = each(
-      ("SET fuel * * 1", "table fuel"),
-      ("LIMIT fuel knock 0", "limit fuel knock"),
-      ("TABLE idle coarse map 0", "table idle"),
-    )
-    send_all("ann", ["BEGIN", "DROP TABLE fuel", "DROP AXIS coarse"])
-    send_all("bo", ["BEGIN", use])
-    (first, second) = either_order()
-    expect send(first, "COMMIT") == "OK 2"
-    expect send(second, "CHECK") == "ERR conflict {part}"
-    expect send(second, "COMMIT") == "ERR conflict {part}"
-  })
-}
-
-test "two changes to one limit conflict" {
-  with_server(() => {
-    set_up([fuel_table])
-    send_all("ann", ["BEGIN", "LIMIT spark knock 5"])
-    send_all("bo", ["BEGIN", "LIMIT spark knock 0", "COMMIT"])
-    expect send("ann", "COMMIT") == "ERR conflict limit spark knock"
-  })
-}
-
-test "setting a limit as it was conflicts with a change to it, whichever is committed first" {
-  with_server(() => {
-    set_up([fuel_table])
-    send_all("owner", ["BEGIN", "LIMIT spark knock 5", "COMMIT"])
-    send_all("ann", ["BEGIN", "LIMIT spark knock 5"])
-    send_all("bo", ["BEGIN", each("DROP LIMIT spark knock", "LIMIT spark knock -100")])
-    expect commit_in_either_order() == ["OK 3", "ERR conflict limit spark knock"]
-  })
-}
-
-test "making an axis again as it was conflicts with a change to it, whichever is committed first" {
-  with_server(() => {
-    send_all("owner", ["BEGIN", "AXIS rpm speed 1000 2000", "COMMIT"])
-    send_all("ann", ["BEGIN", "DROP AXIS rpm", "AXIS rpm speed 1000 2000"])
-    send_all("bo", ["BEGIN", each("DROP AXIS rpm", "MOVE rpm 2000 2500")])
-    expect commit_in_either_order() == ["OK 2", "ERR conflict axis rpm"]
-  })
-}
-
-test "moving a point there and back conflicts with a new table on its axis" {
-  with_server(() => {
-    set_up([fuel_table])
-    send_all("ann", ["BEGIN", "TABLE boost rpm map 0"])
-    send_all("bo", ["BEGIN", "MOVE rpm 2000 2500"])
-    if each(true, false) { send_all("bo", ["COMMIT", "BEGIN"]) }
-    send_all("bo", ["MOVE rpm 2500 2000", "COMMIT"])
-    expect send("ann", "COMMIT") == "ERR conflict table boost"
-  })
-}
-
 test "a refused edit says why, and leaves nothing to commit" {
   with_server(() => {
     set_up([fuel_table])
@@ -443,20 +275,6 @@ test "an insertion isn't committed if its rounding breaks a slope" {
   })
 }
 
-test "a reshape conflicts as a move does, even if the points end up as they were" {
-  with_server(() => {
-    set_up_and_begin([coarse_axis, spark_limit])
-    send_all("ann", each("RESPACE rpm 1000 2000 4000", "INSERT rpm 9\nREMOVE rpm 9").lines())
-    (request, part) = each(
-      ("SET knock * * 330", "table knock"),
-      ("TABLE boost rpm map 0", "table boost"),
-      ("REMOVE rpm 2000", "axis rpm"),
-    )
-    send_all("bo", ["BEGIN", request])
-    expect commit_in_either_order() == ["OK 2", "ERR conflict {part}"]
-  })
-}
-
 test "a regridded table keeps its rules, and follows only its new axes" {
   with_server(() => {
     set_up_and_begin([coarse_axis, spark_limit])
@@ -482,71 +300,6 @@ test "a regrid isn't committed if it breaks a limit" {
     expect send("ann", "COMMIT") == "OK 2"
     send_all("ann", ["BEGIN", "REGRID knock coarse map"])
     expect send("ann", "COMMIT") == "ERR limit spark knock 2000 200 34"
-  })
-}
-
-test "a regrid conflicts with a change to its old or new axis, whichever is committed first" {
-  with_server(() => {
-    set_up_and_begin([coarse_axis, spark_limit])
-    send_all("bo", ["BEGIN"])
-    send_all("ann", ["REGRID spark coarse map"])
-    (request, reply) = each(
-      ("INSERT coarse 3000", "OK 0"),
-      ("RESPACE coarse 1000 4000", "OK 0"),
-      ("DROP AXIS coarse", "OK"),
-      ("RESPACE rpm 1000 2000 4000", "OK 2"),
-      ("REGRID spark rpm map", "OK"),
-    )
-    expect send("bo", request) == reply
-    expect commit_in_either_order() == ["OK 2", "ERR conflict table spark"]
-  })
-}
-
-test "two tables can be regridded onto one axis at once" {
-  with_server(() => {
-    set_up_and_begin([coarse_axis, spark_limit])
-    send_all("ann", ["REGRID spark coarse map"])
-    send_all("bo", ["BEGIN", "REGRID knock coarse map"])
-    expect commit_at_once() == ["OK 2", "OK 3"]
-  })
-}
-
-test "a regrid doesn't conflict over an axis that its table was on only partway through" {
-  with_server(() => {
-    set_up_and_begin([coarse_axis, spark_limit])
-    send_all("ann", ["REGRID spark coarse map", "REGRID spark rpm map"])
-    send_all("ann", ["TABLE boost coarse map 0", "REGRID boost rpm map"])
-    send_all("bo", ["BEGIN", each("INSERT coarse 3000", "DROP AXIS coarse")])
-    expect commit_in_either_order() == ["OK 2", "OK 3"]
-  })
-}
-
-// Neither ann's draft nor the latest commit has the table on her axis.
-test "a regrid conflicts with a change to an axis that its table has been on since BEGIN" {
-  with_server(() => {
-    set_up_and_begin([coarse_axis, spark_limit])
-    change = each("INSERT coarse 3000", "DROP AXIS coarse")
-    (arrival, name) =
-      each(("REGRID spark coarse map", "spark"), ("TABLE boost coarse map 0", "boost"))
-    send_all("ann", [change])
-    send_all("bo", ["BEGIN", arrival, "COMMIT", "BEGIN", "REGRID {name} rpm map", "COMMIT"])
-    if each(true, false) {
-      send_all("bo", ["BEGIN", "AXIS fine speed 1 2", "REGRID {name} fine map", "COMMIT"])
-    }
-
-    expect send("ann", "COMMIT") == "ERR conflict table {name}"
-    send_all("ann", ["ABORT", "BEGIN", change, "COMMIT"])
-  })
-}
-
-test "a regrid doesn't conflict once its table has been dropped" {
-  with_server(() => {
-    set_up_and_begin([coarse_axis, spark_limit])
-    send_all("ann", ["INSERT coarse 3000"])
-    send_all("bo", ["BEGIN", "TABLE boost coarse map 0", "COMMIT"])
-    send_all("bo", ["BEGIN", "REGRID boost rpm map", "COMMIT"])
-    send_all("bo", ["BEGIN", "DROP TABLE boost", "TABLE boost rpm map 0", "COMMIT"])
-    expect send("ann", "COMMIT") == "OK 5"
   })
 }
 
@@ -598,53 +351,6 @@ test "a revert takes back a regrid, drops a replay's pages and leaves nothing to
     expect send("ann", "TABLES") == "LIST 2\nknock rpm map\nspark rpm map"
     expect send("ann", "LOOKUP spark 2000 200") == "OK 200"
     expect send("ann", "COMMIT") == "OK 1"
-  })
-}
-
-fn conflict_and_revert() {
-  set_up_and_begin([coarse_axis, spark_range, spark_limit])
-  send_all("bo", ["BEGIN", "SET spark 1000 200 90"])
-  expect send("bo", "COMMIT") == "OK 2"
-  send_all("ann", ["SET spark 1000 200 110", "SET knock * * 330"])
-  expect send("ann", "COMMIT") == "ERR conflict table spark"
-  expect send("ann", "REVERT spark") == "OK"
-}
-
-test "a revert ends a conflict, and the other's version of the table stays" {
-  with_server(() => {
-    conflict_and_revert()
-    expect send("ann", "LOOKUP spark 1000 200") == "OK 100"
-    expect send("ann", "COMMIT") == "OK 3"
-    expect send("ann", "LOOKUP spark 1000 200") == "OK 90"
-    expect send("ann", "LOOKUP knock 1000 200") == "OK 330"
-  })
-}
-
-test "an edit after a revert conflicts again, even if it changes no value" {
-  with_server(() => {
-    conflict_and_revert()
-    send_all("ann", ["SET spark 1000 200 100"])
-    expect send("ann", "COMMIT") == "ERR conflict table spark"
-  })
-}
-
-test "a reverted table doesn't conflict with any change to it or its axes, in either order" {
-  with_server(() => {
-    set_up_and_begin([coarse_axis, spark_range, spark_limit])
-    send_all("ann", ["REGRID spark coarse map", "REVERT spark", "AXIS air load 1 2"])
-    send_all("bo", ["BEGIN"])
-    send_all(
-      "bo",
-      each(
-        "SET spark * * 5",
-        "MOVE rpm 2000 2500",
-        "DROP AXIS coarse",
-        "DROP LIMIT spark knock\nDROP TABLE spark",
-      ).lines(),
-    )
-    shown = send("bo", "SHOW spark")
-    expect commit_at_once() == ["OK 2", "OK 3"]
-    expect send("ann", "SHOW spark") == shown
   })
 }
 
@@ -703,13 +409,6 @@ test "a revert is refused, and changes nothing, if one of the table's old axes i
   })
 }
 
-// Each of these leaves rpm with the points that it began with.
-const round_trips: List<Text> = [
-  "MOVE rpm 2000 2500\nMOVE rpm 2500 2000",
-  "REMOVE rpm 2000\nRESPACE rpm 1000 2000 4000",
-  "REGRID spark coarse map\nREGRID knock coarse map\nDROP AXIS rpm\nAXIS rpm speed 1000 2000 4000",
-]
-
 test "once an axis has its old points again, a revert restores what resampling lost" {
   with_server(() => {
     set_up_and_begin([coarse_axis, spark_range, spark_limit])
@@ -724,26 +423,6 @@ test "once an axis has its old points again, a revert restores what resampling l
     start([])
     expect send("bo", "SHOW spark") == original_spark
     expect send("bo", "RULES spark") == "LIST 2\nrange 0 400\nlimit spark knock 10"
-  })
-}
-
-test "a revert doesn't hide an axis change from an edit to its table, whichever is committed first" {
-  with_server(() => {
-    set_up_and_begin([coarse_axis, spark_range, spark_limit])
-    send_all("ann", round_trips[each(0..round_trips.size)].lines())
-    send_all("ann", ["REVERT spark"])
-    send_all("bo", ["BEGIN", each("SET spark * * 5", "REGRID spark coarse map")])
-    expect commit_in_either_order() == ["OK 2", "ERR conflict table spark"]
-  })
-}
-
-test "a revert keeps a change to an axis that its table was on only partway through" {
-  with_server(() => {
-    set_up_and_begin([coarse_axis, spark_range, spark_limit])
-    send_all("ann", ["REGRID spark coarse map", "INSERT coarse 3000", "REVERT spark"])
-    send_all("bo", ["BEGIN", "SET spark * * 5", "COMMIT"])
-    expect send("ann", "COMMIT") == "OK 3"
-    expect send("bo", "AXES").contains("coarse speed 1000 3000 4000")
   })
 }
 
@@ -798,10 +477,6 @@ test "a session lasts through a long pause, but not through an hour's" {
     wait(65m)
     expect write_bytes("ann", "", 1s).bytes() == "BYE idle\n"
   })
-}
-
-fn view(connection: Str) -> List<Text> {
-  ["AXES", "SHOW spark", "SHOW knock"].map(request => send(connection, request))
 }
 
 // This runs many times, each with a different fault: a crash, a power loss, a full disk or a failed
