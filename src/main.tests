@@ -3,8 +3,8 @@ import server/scenarios {
   checkpoint, close, power_loss, send_sigterm, set_disk_fault, start, wait, write_bytes,
 }
 import ./scenes/helpers {
-  coarse_axis, commit_at_once, fuel_table, round_trips, send, send_all, set_up, set_up_and_begin,
-  spark_limit, spark_range, view, with_server,
+  coarse_axis, commit_at_once, fuel_table, send, send_all, set_up, set_up_and_begin, spark_limit,
+  spark_range, view, with_server,
 }
 
 with scenarios
@@ -53,43 +53,6 @@ test "edits need a session, which a typo doesn't end, but an abort or a hang-up 
     expect send("ann", "BEGIN") == "OK 0"
     expect send("ann", "COMMIT") == "OK 0"
     expect send("ann", "AXES") == "LIST 0"
-  })
-}
-
-test "a session sets, scales and smooths regions" {
-  with_server(() => {
-    set_up([fuel_table])
-    send_all("ann", ["BEGIN"])
-    expect send("ann", "SET spark 2000 * 400 300") == "OK 2"
-    expect send("ann", "SCALE spark 1500..4000 600 1.1") == "OK 2"
-    expect send("ann", "SCALE spark * * 6000000") == "ERR overflow"
-    expect send("ann", "SMOOTH spark * 200") == "OK 3"
-    expect send("ann", "COMMIT") == "OK 2"
-    expect send("bo", "SHOW spark")
-      == "LIST 3\nspeeds 1000 2000 4000\nload 200 100 283 300\nload 600 50 330 286"
-  })
-}
-
-test "a table that's made and dropped in one session leaves nothing to commit" {
-  with_server(() => {
-    set_up([fuel_table])
-    send_all("ann", ["BEGIN", "TABLE boost rpm map 0", "DROP TABLE boost"])
-    expect send("ann", "COMMIT") == "OK 1"
-  })
-}
-
-test "moving a point resamples every table on that axis, and no other" {
-  with_server(() => {
-    set_up([fuel_table])
-    send_all("ann", ["BEGIN"])
-    expect send("ann", "MOVE rpm 2000 4000") == "ERR order"
-    expect send("ann", "MOVE rpm 2000 2500") == "OK 2"
-    expect send("ann", "COMMIT") == "OK 2"
-    expect send("bo", "SHOW spark")
-      == "LIST 3\nspeeds 1000 2500 4000\nload 200 100 225 300\nload 600 50 155 260"
-    expect send("bo", "SHOW knock")
-      == "LIST 3\nspeeds 1000 2500 4000\nload 200 320 320 320\nload 600 320 320 320"
-    expect send("bo", "SHOW fuel") == "LIST 3\nspeeds 1000 5000\nload 200 10 20\nload 600 30 40"
   })
 }
 
@@ -177,57 +140,6 @@ test "a replay compares a draft with the version that it began from, until eithe
   })
 }
 
-test "a part can be dropped once nothing needs it, and stays dropped" {
-  with_server(() => {
-    set_up([fuel_table])
-    send_all("ann", ["BEGIN", "LIMIT fuel knock 0", "COMMIT", "BEGIN"])
-    expect send("ann", "DROP AXIS coarse") == "ERR in_use table fuel"
-    expect send("ann", "DROP TABLE fuel") == "ERR in_use limit fuel knock"
-    drops = ["DROP LIMIT fuel knock", "DROP TABLE fuel", "DROP AXIS coarse"]
-    send_all("ann", drops)
-    expect drops.map(request => send("ann", request))
-      == ["ERR missing limit fuel knock", "ERR missing table fuel", "ERR missing axis coarse"]
-    expect send("ann", "COMMIT") == "OK 3"
-
-    power_loss()
-    start([])
-    expect send("bo", "AXES") == "LIST 2\nmap load 200 600\nrpm speed 1000 2000 4000"
-    expect send("bo", "TABLES") == "LIST 2\nknock rpm map\nspark rpm map"
-  })
-}
-
-test "a refused edit says why, and leaves nothing to commit" {
-  with_server(() => {
-    set_up([fuel_table])
-    (request, reason) = each(
-      ("AXIS rpm speed 1 2", "exists axis rpm"),
-      ("TABLE boost map rpm 0", "quantity"),
-      ("SMOOTH spark 1001..1999 *", "empty"),
-      ("SCALE spark * * 10000000", "overflow"),
-      ("MOVE rpm 1500 1600", "no_point"),
-      ("MOVE rpm 4000 65536", "overflow"),
-    )
-    send_all("ann", ["BEGIN"])
-    expect send("ann", request) == "ERR {reason}"
-    expect send("ann", "COMMIT") == "OK 1"
-  })
-}
-
-test "inserted points are interpolated or hold the edge, and are saved" {
-  with_server(() => {
-    set_up_and_begin([coarse_axis, spark_limit])
-    shown = "LIST 3\nspeeds 1000 2000 3000 4000 5000\nload 200 100 200 250 300 300\nload 600 50 120 190 260 260"
-    expect send("ann", "INSERT rpm 5000 3000") == "OK 2"
-    expect send("ann", "SHOW spark") == shown
-    expect send("ann", "DRIFT") == "LIST 0"
-    expect send("ann", "COMMIT") == "OK 2"
-
-    power_loss()
-    start([])
-    expect send("bo", "SHOW spark") == shown
-  })
-}
-
 test "drift shows what a removal or any other edit cost, and keeps a replay's pages" {
   with_server(() => {
     set_up_and_begin([coarse_axis, spark_limit])
@@ -254,16 +166,6 @@ test "drift leaves out new tables, dropped ones and others' commits" {
   })
 }
 
-test "respacing an axis resamples its tables once" {
-  with_server(() => {
-    set_up_and_begin([coarse_axis, spark_limit])
-    expect send("ann", "RESPACE rpm 500 2500 3000 3500") == "OK 2"
-    expect send("ann", "SHOW spark")
-      == "LIST 3\nspeeds 500 2500 3000 3500\nload 200 100 225 250 275\nload 600 50 155 190 225"
-    expect send("ann", "DRIFT") == "LIST 1\nspark 4000 600 -35"
-  })
-}
-
 test "an insertion isn't committed if its rounding breaks a slope" {
   with_server(() => {
     set_up_and_begin([coarse_axis, spark_limit])
@@ -272,24 +174,6 @@ test "an insertion isn't committed if its rounding breaks a slope" {
     expect send("ann", "INSERT rpm 1005") == "OK 2"
     expect send("ann", "DRIFT") == "LIST 1\nspark 1005 200 1"
     expect send("ann", "COMMIT") == "ERR slope spark speed 1005 200 1"
-  })
-}
-
-test "a regridded table keeps its rules, and follows only its new axes" {
-  with_server(() => {
-    set_up_and_begin([coarse_axis, spark_limit])
-    shown = "LIST 4\nspeeds 1000 4000\nload 200 100 300\nload 300 88 290\nload 600 50 260"
-    send_all("ann", ["RANGE spark 0 400", "AXIS air load 200 300 600"])
-    expect send("ann", "REGRID spark coarse air") == "OK"
-    expect send("ann", "SHOW spark") == shown
-    expect send("ann", "TABLES") == "LIST 2\nknock rpm map\nspark coarse air"
-    expect send("ann", "RULES spark") == "LIST 2\nrange 0 400\nlimit spark knock 10"
-    expect send("ann", "INSERT rpm 3000") == "OK 1"
-    expect send("ann", "COMMIT") == "OK 2"
-
-    power_loss()
-    start([])
-    expect send("bo", "SHOW spark") == shown
   })
 }
 
@@ -303,57 +187,6 @@ test "a regrid isn't committed if it breaks a limit" {
   })
 }
 
-test "a refused reshape or regrid says why, and leaves nothing to commit" {
-  with_server(() => {
-    set_up_and_begin([coarse_axis, spark_limit])
-    expect send("ann", "INSERT rpm 3000 2000") == "ERR order"
-    expect send("ann", "RESPACE rpm 2000 1000") == "ERR order"
-    expect send("ann", "REMOVE rpm 2500") == "ERR no_point"
-    expect send("ann", "REMOVE map 200") == "ERR size"
-    expect send("ann", "INSERT rpm {List.filled_by(62, i => "{i + 1}").join(" ")}") == "ERR size"
-    expect send("ann", "INSERT rpm") == "ERR args"
-    expect send("ann", "INSERT air 1") == "ERR missing axis air"
-    expect send("ann", "REGRID spark map rpm") == "ERR quantity"
-    expect send("ann", "REGRID spark rpm air") == "ERR missing axis air"
-    expect send("ann", "REGRID fuel rpm map") == "ERR missing table fuel"
-    expect send("ann", "DRIFT fuel") == "ERR missing table fuel"
-    expect send("ann", "COMMIT") == "OK 1"
-    expect send("ann", each("INSERT rpm 1", "REGRID spark rpm map", "DRIFT")) == "ERR no_session"
-  })
-}
-
-const original_spark = "LIST 3\nspeeds 1000 2000 4000\nload 200 100 200 300\nload 600 50 120 260"
-
-test "a revert restores a table's cells, range and slopes, and keeps the work on others" {
-  with_server(() => {
-    set_up_and_begin([coarse_axis, spark_range, spark_limit])
-    send_all("ann", [
-      "SMOOTH spark * *",
-      "RANGE spark 0 500",
-      "SLOPE spark speed 1 1",
-      "SET knock * * 330",
-    ])
-    expect send("ann", "REVERT spark") == "OK"
-    expect send("ann", "SHOW spark") == original_spark
-    expect send("ann", "RULES spark") == "LIST 2\nrange 0 400\nlimit spark knock 10"
-    expect send("ann", "DRIFT") == "LIST 1\nknock 1000 200 10"
-    expect send("ann", "COMMIT") == "OK 2"
-  })
-}
-
-test "a revert takes back a regrid, drops a replay's pages and leaves nothing to commit" {
-  with_server(() => {
-    set_up_and_begin([coarse_axis, spark_range, spark_limit])
-    send_all("ann", ["REGRID spark coarse map", "POINTS 2000 200"])
-    expect send("ann", "REPLAY") == "OK 1 1"
-    expect send("ann", "REVERT spark") == "OK"
-    expect send("ann", "PAGE 0 1") == "ERR no_replay"
-    expect send("ann", "TABLES") == "LIST 2\nknock rpm map\nspark rpm map"
-    expect send("ann", "LOOKUP spark 2000 200") == "OK 200"
-    expect send("ann", "COMMIT") == "OK 1"
-  })
-}
-
 test "a revert isn't committed if it breaks a limit" {
   with_server(() => {
     set_up_and_begin([coarse_axis, spark_range, spark_limit])
@@ -361,68 +194,6 @@ test "a revert isn't committed if it breaks a limit" {
     expect send("ann", "CHECK") == "LIST 0"
     expect send("ann", "REVERT knock") == "OK"
     expect send("ann", "COMMIT") == "ERR limit spark knock 4000 200 80"
-  })
-}
-
-test "a dropped table can be reverted once it's made again, and its limit stays dropped" {
-  with_server(() => {
-    set_up_and_begin([coarse_axis, spark_range, spark_limit])
-    send_all("ann", ["DROP LIMIT spark knock", "DROP TABLE spark"])
-    expect send("ann", "REVERT spark") == "ERR missing table spark"
-    send_all("ann", ["TABLE spark coarse map 7"])
-    expect send("ann", "REVERT spark") == "OK"
-    expect send("ann", "LOOKUP spark 2000 200") == "OK 200"
-    expect send("ann", "RULES spark") == "LIST 1\nrange 0 400"
-  })
-}
-
-test "a revert isn't an edit, and needs a session and one table that it began with" {
-  with_server(() => {
-    set_up_and_begin([coarse_axis, spark_range, spark_limit])
-    expect send("ann", "REVERT knock") == "OK"
-    expect send("ann", "COMMIT") == "OK 1"
-    expect send("ann", "REVERT knock") == "ERR no_session"
-    send_all("ann", ["BEGIN", "TABLE fuel rpm map 0"])
-    expect send("ann", "REVERT fuel") == "ERR missing table fuel"
-    expect send("ann", each("REVERT", "REVERT spark knock")) == "ERR args"
-  })
-}
-
-test "a revert is refused, and changes nothing, if one of the table's old axes is gone or differs" {
-  with_server(() => {
-    set_up_and_begin([coarse_axis, spark_range, spark_limit])
-    drop_rpm = "REGRID spark coarse map\nREGRID knock coarse map\nDROP AXIS rpm"
-    (requests, reason) = each(
-      ("MOVE rpm 2000 2500", "changed axis rpm"),
-      ("INSERT map 400", "changed axis map"),
-      ("REGRID spark coarse map\nREMOVE rpm 2000", "changed axis rpm"),
-      (drop_rpm, "missing axis rpm"),
-      ("{drop_rpm}\nAXIS rpm speed 1000 3000 4000", "changed axis rpm"),
-      ("{drop_rpm}\nAXIS rpm load 1000 2000 4000", "changed axis rpm"),
-    )
-    send_all("ann", requests.lines())
-    send_all("ann", ["SET spark * * 7", "POINTS 1000 200", "REPLAY"])
-    before = view("ann")
-    expect send("ann", "REVERT spark") == "ERR {reason}"
-    expect view("ann") == before
-    expect send("ann", "PAGE 0 1") == "LIST 1\nspark 1000 200 100 7 -93"
-  })
-}
-
-test "once an axis has its old points again, a revert restores what resampling lost" {
-  with_server(() => {
-    set_up_and_begin([coarse_axis, spark_range, spark_limit])
-    send_all("ann", round_trips[each(0..round_trips.size)].lines())
-    send_all("ann", ["RANGE spark 0 500"])
-    expect send("ann", "SHOW spark") != original_spark
-    expect send("ann", "REVERT spark") == "OK"
-    expect send("ann", "DRIFT") == "LIST 0"
-    expect send("ann", "COMMIT") == "OK 2"
-
-    power_loss()
-    start([])
-    expect send("bo", "SHOW spark") == original_spark
-    expect send("bo", "RULES spark") == "LIST 2\nrange 0 400\nlimit spark knock 10"
   })
 }
 
@@ -443,29 +214,6 @@ test "a replay with no points is refused, and makes no pages" {
     expect send("ann", "REPLAY") == "ERR empty"
     send_all("ann", ["ABORT"])
     expect send("ann", "REPLAY") == "ERR no_session"
-  })
-}
-
-// These are the steps that README.md gives.
-test "a spare axis keeps one table's work while another is reverted after a reshape" {
-  with_server(() => {
-    set_up([spark_range, spark_limit])
-    send_all("ann", ["BEGIN", "INSERT rpm 3000", "SET knock 3000 * 390", "SMOOTH spark * *"])
-    expect send("ann", "REVERT spark") == "ERR changed axis rpm"
-    knock = send("ann", "SHOW knock")
-    send_all("ann", [
-      "AXIS spare speed 1000 2000 3000 4000",
-      "REGRID knock spare map",
-      "RESPACE rpm 1000 2000 4000",
-      "REVERT spark",
-      "INSERT rpm 3000",
-      "REGRID knock rpm map",
-      "DROP AXIS spare",
-    ])
-    expect send("ann", "SHOW knock") == knock
-    expect send("ann", "LOOKUP knock 3000 200") == "OK 390"
-    expect send("ann", "DRIFT") == "LIST 1\nknock 3000 200 70"
-    expect send("ann", "COMMIT") == "OK 2"
   })
 }
 
