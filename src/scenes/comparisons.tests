@@ -44,6 +44,25 @@ test "a replay with no points is refused, and makes no pages" {
   })
 }
 
+test "points belong to a connection, and outlast a commit" {
+  with_server(() => {
+    set_up([spark_range, spark_limit])
+    send_all("ann", ["POINTS 2000 600", "BEGIN"])
+    expect send("bo", "POINTS") == "OK 0"
+    send_all("bo", ["BEGIN", "SET knock * * 330"])
+    expect send("bo", "COMMIT") == "OK 2"
+    expect send("ann", "COMMIT") == "OK 2"
+
+    expect send("ann", "POINTS") == "OK 1"
+    expect send("ann", "BEGIN") == "OK 2"
+    expect send("ann", "MOVE map 600 400") == "OK 2"
+    expect send("ann", "REPLAY") == "OK 1 1"
+    expect send("ann", "PAGE 0 0") == "LIST 0"
+    expect send("ann", "PAGE 0 1") == "LIST 1\nspark 2000 600 120 160 40"
+    expect send("ann", "DRIFT") == "LIST 1\nspark 2000 600 40"
+  })
+}
+
 test "drift shows what a removal or any other edit cost, and keeps a replay's pages" {
   with_server(() => {
     set_up_and_begin([coarse_axis, spark_limit])

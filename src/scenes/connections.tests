@@ -1,6 +1,6 @@
 // How lines are read, when replies are sent, and what closes a connection.
 import server/scenarios { checkpoint, send_sigterm, set_disk_fault, write_bytes }
-import ./helpers { send, send_all, set_up, spark_limit, spark_range, with_server }
+import ./helpers { send, send_all, set_up, set_up_and_begin, spark_limit, spark_range, with_server }
 
 with scenarios
 
@@ -62,6 +62,42 @@ test "outside a session, just a line whose first word isn't a command closes the
       expect reply.bytes().starts_with("ERR unknown\n") == (word is "" | "HELLO")
       expect reply.bytes().ends_with("\nLIST 0\n") == (word != "HELLO")
     }
+  })
+}
+
+test "a wrong argument count never closes a connection" {
+  with_server(() => {
+    set_up([spark_range, spark_limit])
+    for command in ["AXES", "TABLES", "BEGIN", "CHECK", "COMMIT", "ABORT", "CLEAR", "POINTS"] {
+      expect send("ann", "{command} 1") == "ERR args"
+    }
+
+    need_arguments = [
+      "SHOW", "RULES", "LOOKUP", "AXIS", "TABLE", "SET", "SCALE", "SMOOTH", "MOVE", "INSERT",
+      "REMOVE", "RESPACE", "REGRID", "RANGE", "SLOPE", "LIMIT", "DROP", "REVERT", "PAGE",
+    ]
+    for command in need_arguments { expect send("ann", command) == "ERR args" }
+    expect send("ann", "BEGIN") == "OK 1"
+  })
+}
+
+test "white space doesn't matter" {
+  with_server(() => {
+    set_up([spark_range, spark_limit])
+    requests = " BEGIN\r\nSET\tspark  1000 200 90\r\n\tCOMMIT \r\nLOOKUP spark 1000 200\r\n"
+    expect write_bytes("ann", requests, 10s).bytes() == "OK 1\nOK 1\nOK 2\nOK 90\n"
+  })
+}
+
+test "an unfinished line isn't run, and closes its connection after 30 seconds" {
+  with_server(() => {
+    set_up_and_begin([spark_range, spark_limit])
+    send_all("ann", ["SET spark 1000 200 90"])
+    expect write_bytes("ann", "COMMIT", 29s).bytes() == ""
+    reply = write_bytes("ann", "", 2s)
+    expect reply.bytes() == "BYE idle\n"
+    expect reply.is_closed()
+    expect send("bo", "LOOKUP spark 1000 200") == "OK 100"
   })
 }
 

@@ -1,7 +1,8 @@
 // Editing cells, dropping parts, reshaping axes and regridding tables.
 import server/scenarios { power_loss, start }
 import ./helpers {
-  coarse_axis, fuel_table, send, send_all, set_up, set_up_and_begin, spark_limit, with_server,
+  coarse_axis, fuel_table, send, send_all, set_up, set_up_and_begin, spark_limit, spark_range,
+  with_server,
 }
 
 with scenarios
@@ -46,6 +47,16 @@ test "a table that's made and dropped in one session leaves nothing to commit" {
     set_up([fuel_table])
     send_all("ann", ["BEGIN", "TABLE boost rpm map 0", "DROP TABLE boost"])
     expect send("ann", "COMMIT") == "OK 1"
+  })
+}
+
+test "a table that's made again has no range" {
+  with_server(() => {
+    set_up_and_begin([spark_range, spark_limit])
+    send_all("ann", ["DROP LIMIT spark knock", "DROP TABLE spark", "TABLE spark rpm map 500"])
+    expect send("ann", "RULES spark") == "LIST 1\nrange -2147483648 2147483647"
+    expect send("ann", "DRIFT") == "LIST 1\nspark 1000 600 450"
+    expect send("ann", "COMMIT") == "OK 2"
   })
 }
 

@@ -108,3 +108,29 @@ test "a revert isn't committed if it breaks a limit" {
     expect send("ann", "COMMIT") == "ERR limit spark knock 4000 200 80"
   })
 }
+
+test "two tables can limit each other" {
+  with_server(() => {
+    set_up_and_begin([spark_range, spark_limit])
+    send_all("ann", ["LIMIT knock spark -269"])
+    expect send("ann", "RULES spark")
+      == "LIST 3\nrange 0 400\nlimit knock spark -269\nlimit spark knock 10"
+    expect send("ann", "COMMIT") == "ERR limit knock spark 1000 600 1"
+    send_all("ann", ["LIMIT knock spark -270"])
+    expect send("ann", "COMMIT") == "OK 2"
+  })
+}
+
+test "a limit doesn't conflict with an edit to its table, but the two have to agree" {
+  with_server(() => {
+    set_up_and_begin([spark_range, spark_limit])
+    send_all("ann", ["LIMIT spark knock 20"])
+    send_all("bo", ["BEGIN", "SET spark 4000 200 305"])
+    expect send("bo", "COMMIT") == "OK 2"
+    expect send("ann", "LOOKUP spark 4000 200") == "OK 300"
+    expect send("ann", "CHECK") == "LIST 1\nlimit spark knock 4000 200 5"
+    expect send("ann", "COMMIT") == "ERR limit spark knock 4000 200 5"
+    send_all("ann", ["LIMIT spark knock 15"])
+    expect send("ann", "COMMIT") == "OK 3"
+  })
+}

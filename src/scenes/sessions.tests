@@ -1,6 +1,8 @@
 // What a session sees, and what begins and ends one.
-import server/scenarios { close, wait, write_bytes }
-import ./helpers { fuel_table, send, send_all, set_up, with_server }
+import server/scenarios { checkpoint, close, send_sigterm, start, wait, write_bytes }
+import ./helpers {
+  fuel_table, send, send_all, set_up, set_up_and_begin, spark_limit, spark_range, with_server,
+}
 
 with scenarios
 
@@ -42,5 +44,20 @@ test "a session lasts through a long pause, but not through an hour's" {
     send_all("ann", ["AXIS rpm speed 1 2"])
     wait(65m)
     expect write_bytes("ann", "", 1s).bytes() == "BYE idle\n"
+  })
+}
+
+test "a shutdown ends an open session, and saves none of it" {
+  with_server(() => {
+    set_up_and_begin([spark_range, spark_limit])
+    send_all("ann", ["SET spark 1000 200 90"])
+    since = checkpoint()
+    send_sigterm()
+    expect write_bytes("ann", "", 1s).bytes() == "BYE shutdown\n"
+    expect since.exit_codes() == [0]
+
+    start([])
+    expect send("bo", "LOOKUP spark 1000 200") == "OK 100"
+    expect send("bo", "BEGIN") == "OK 1"
   })
 }
