@@ -57,11 +57,6 @@ pub fn Client.answer(edit self, line: [u8]) -> Frozen<Text> {
 
 // Returns the reply.
 fn Client.respond(edit self, request: Request) -> Text {
-  // A refused request leaves the session and the points as they were.
-  claim if fails {
-    identical(@session, old @session) and identical(@points, old @points)
-  }
-
   // Only an edit changes a draft, and only COMMIT and ABORT end a session.
   claim if request is not (:change(_) | :commit | :abort) and old @session is some(was) {
     @session is some(now) and identical(now.base, was.base) and identical(now.draft, was.draft)

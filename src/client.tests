@@ -16,32 +16,31 @@ fn client_with_an_edit() -> Client {
   client
 }
 
+// Returns the reply without its newline.
 fn Client.ask(edit self, line: Str) -> Text {
-  @respond(protocol.parse(line)) catch rejection { "ERR {rejection.words()}" }
+  reply = @answer(line) catch rejection { return "ERR {rejection.words()}" }
+  reply.strip_suffix("\n") else panic("a reply ends with a newline")
 }
 
-// A shutdown cancels a replay that outlasts it. No scene can show that, as work takes no time
-// there.
+// A shutdown cancels a request that outlasts it. No scene can show that, as work takes no time
+// there, so this asks from a task whose deadline has passed.
+fn Client.ask_while_canceled(edit self, line: Str) -> Text {
+  tasks.limit_waits(1s, () => {
+    _ = tasks.sleep(2s)
+    @ask(line)
+  })
+}
+
 test "a replay that's canceled is refused as busy, and leaves no pages" {
   var client = client_with_an_edit()
-  reply = tasks.limit_waits(1s, () => {
-    _ = tasks.sleep(2s)
-    client.ask("REPLAY")
-  })
-
-  expect reply == "ERR busy"
+  expect client.ask_while_canceled("REPLAY") == "ERR busy"
   expect client.ask("PAGE 0 9") == "ERR no_replay"
   expect client.ask("REPLAY") == "OK 1 1"
 }
 
 test "a move that's canceled is refused as busy, and leaves the draft as it was" {
   var client = client_with_an_edit()
-  reply = tasks.limit_waits(1s, () => {
-    _ = tasks.sleep(2s)
-    client.ask("MOVE rpm 2000 2500")
-  })
-
-  expect reply == "ERR busy"
+  expect client.ask_while_canceled("MOVE rpm 2000 2500") == "ERR busy"
   expect client.ask("MOVE rpm 2000 3000") == "OK 1"
 }
 
@@ -49,12 +48,7 @@ test "a reshape, a regrid or a drift that's canceled is refused as busy, and kee
   var client = client_with_an_edit()
   expect client.ask("REPLAY") == "OK 1 1"
   request = each("INSERT rpm 1500", "REGRID spark rpm map", "DRIFT")
-  reply = tasks.limit_waits(1s, () => {
-    _ = tasks.sleep(2s)
-    client.ask(request)
-  })
-
-  expect reply == "ERR busy"
+  expect client.ask_while_canceled(request) == "ERR busy"
   expect client.ask("PAGE 0 9") == "LIST 1\nspark 1000 200 0 7 7"
   expect client.ask("DRIFT") == "LIST 1\nspark 1000 200 7"
 }
