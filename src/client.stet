@@ -2,16 +2,15 @@
 // here until they're committed, so they end with the connection.
 import cores
 import error
-import runtime
 import semaphore
 import tasks
-import server/config
 import server/rules
 import server/saved_state
 import ./calibration { Calibration }
 import ./checks
 import ./drift { drift }
 import ./edits { Edit }
+import ./memory
 import ./merge { merge }
 import ./numbers { Name, OperatingPoint }
 import ./protocol { Request }
@@ -28,7 +27,7 @@ const max_kept_differences = 10_000
 pub shared port ResampleTurns = semaphore.Semaphore
 
 // Outside a session this holds no tables, or each idle client would keep an old version in memory.
-// All that it holds is Frozen, since `has_memory_for_growth` counts only that, and since a
+// All that it holds is Frozen, since the rules in memory.stet count only that, and since a
 // connection with much memory of its own is ended when memory is short.
 pub type Client { session: Session? = none, points: Frozen<Set<OperatingPoint>> = Frozen.of(Set()) }
 
@@ -47,8 +46,7 @@ pub fn Client.answer(edit self, line: [u8]) -> Frozen<Text> {
     text = client.respond(protocol.parse(line))
     (client, Frozen.of(text + "\n"))
   }) catch tasks.StopReport(stop) {
-    if stop.had_side_effect { fail Rejection.uncertain }
-    fail if stop.reason is :memory { Rejection.full } else { Rejection.busy }
+    fail memory.rejection_after(stop)
   }
 
   self = after
@@ -83,20 +81,7 @@ fn Client.respond(edit self, request: Request) -> Text {
       @session = Session(state.calibration())
       "OK {state.revision}"
     }
-    :change(command) if command is :reshape(_, _) | :regrid(_, _, _) => {
-      (edited, reply) = resample(@session else fail Rejection.no_session, command)
-      @session = edited
-      reply
-    }
-    :change(command) => {
-      edit session = @session else fail Rejection.no_session
-      if edits.needs_memory(session.draft, session.base, command)
-          and not config.has_memory_for_growth() {
-        fail Rejection.full
-      }
-
-      session.apply(command)
-    }
+    :change(command) => @change(command)
     :check => {
       session = @session else fail Rejection.no_session
       state = database.state()
@@ -136,9 +121,21 @@ fn Client.respond(edit self, request: Request) -> Text {
   }
 }
 
+fn Client.change(edit self, command: Edit) -> Text {
+  edit session = @session else fail Rejection.no_session
+  if command is :reshape(_, _) | :regrid(_, _, _) {
+    (edited, reply) = resample(session, command)
+    session = edited
+    return reply
+  }
+
+  if not memory.has_room_for_edit(session, command) { fail Rejection.full }
+  session.apply(command)
+}
+
 fn Client.add_points(edit self, points: [OperatingPoint]) {
   fresh = Set.of(points.filter(point => not @points.has(point)))
-  if @points.size + fresh.size > max_operating_points or not config.has_memory_for_growth() {
+  if @points.size + fresh.size > max_operating_points or not memory.has_room_for_points() {
     fail Rejection.full
   }
 
@@ -158,10 +155,7 @@ fn compute<R: Copy + Owned>(work: pure fn() -> R fails Rejection) -> R {
 // Returns the session after the edit, and the reply.
 fn resample(session: Session, command: Edit) -> (Session, Text) {
   semaphore.with_permit(ResampleTurns, () => {
-    if not config.has_memory_for_growth(edits.memory_to_resample(session.draft, command)) {
-      fail Rejection.full
-    }
-
+    if not memory.has_room_for_edit(session, command) { fail Rejection.full }
     compute(() => {
       var edited = copy session
       reply = edited.apply(command)
@@ -197,7 +191,7 @@ fn commit(session: Session) -> Int {
   }
 
   // A large commit can run out of memory as it's saved.
-  tasks.isolated(limits: tasks.Limits { memory: memory_to_commit() else Size.max_items() }, () => {
+  tasks.isolated(limits: memory.limits_for_commit(), () => {
     database.change(
       rules.no_caller(),
       (state, _) => state.commit(session.base, session.draft),
@@ -208,13 +202,4 @@ fn commit(session: Session) -> Int {
   }) catch tasks.StopReport(stop) {
     fail if stop.had_side_effect { Rejection.uncertain } else { Rejection.unsaved }
   }
-}
-
-// Saving takes memory faster than the runtime notices, and near seven eighths of the limit that
-// ends any connection that reads a long line. So all but a small commit has to fit in four fifths.
-// Returns none if the process has no limit.
-fn memory_to_commit() -> Int? {
-  limit = try Size.of(try runtime.read(:memory_limit))
-  used = try Size.of(try runtime.read(:memory_long_lived))
-  max(limit / 5 * 4 - used, 1 << 20)
 }

@@ -1,12 +1,12 @@
 // The commands that change a calibration.
 import ./axis { Axis, Quantity, Reshape }
-import ./calibration { Calibration, is_on_axes }
+import ./calibration { Calibration }
 import ./effects
 import ./grid { Grid }
 import ./numbers { Cell, Margin, Name, Pair }
 import ./regions { Factor, Region }
 import ./rejection { Part, Rejection }
-import ./table { Range, Slope, Table, memory_size }
+import ./table { Range, Slope, Table }
 
 pub type Edit =
   | add_axis(name: Name, axis: Axis)
@@ -79,33 +79,6 @@ pub fn apply(edit draft: Calibration, base: Calibration, command: Edit) -> Text 
       "OK"
     }
   }
-}
-
-// A revert shares its table with the base, unless it has to copy it onto an edited axis.
-pub fn needs_memory(draft: Calibration, base: Calibration, command: Edit) -> Bool {
-  match command {
-    :drop(_) => false
-    :revert(name) =>
-      base.tables.get(name) is some(original) and not is_on_axes(original, draft.axes)
-    else => true
-  }
-}
-
-// Returns roughly how many bytes the tables that a command resamples will take, at their new sizes.
-// Only a reshape makes more than one table, and one is too little to count. A refused reshape makes
-// none.
-pub fn memory_to_resample(draft: Calibration, command: Edit) -> Int {
-  :reshape(name, change) = command else return 0
-  reshaped = draft.axis(name).reshaped(change) catch _ { return 0 }
-  draft.tables.values().sum(table => {
-    if table.speed_axis == name {
-      memory_size(reshaped, table.grid.loads)
-    } else if table.load_axis == name {
-      memory_size(table.grid.speeds, reshaped)
-    } else {
-      0
-    }
-  })
 }
 
 // Replies with the number of cells in the region.

@@ -34,12 +34,6 @@ pub data Table {
 
 pub fn Table.uses_axis(self, name: Name) -> Bool { @speed_axis == name or @load_axis == name }
 
-// Roughly how many bytes a table on these axes takes: four for a cell, and some more for each row
-// and for the rest.
-pub fn memory_size(speeds: Axis, loads: Axis) -> u16 {
-  u16(loads.points.size * (4 * speeds.points.size + 64) + 1_024)
-}
-
 // Returns the table resampled onto new points for the named axis.
 pub fn Table.on_reshaped_axis(self, name: Name, reshaped: Axis, version: Int) -> Table {
   claim result == Table { ..self, grid: result.grid, version }
