@@ -1,30 +1,21 @@
 // What the server keeps for one connection, and the requests that use it. A session's edits stay
 // here until they're committed, so they end with the connection.
-import cores
-import error
-import semaphore
 import tasks
-import server/rules
-import server/saved_state
-import ./calibration { Calibration }
-import ./checks
+import ./commits
 import ./drift { drift }
 import ./edits { Edit }
+import ./long_work { compute, resample }
 import ./memory
-import ./merge { merge }
 import ./numbers { Name, OperatingPoint }
 import ./protocol { Request }
 import ./queries
 import ./rejection { Rejection }
 import ./replay { replay }
 import ./session { Session }
-import ./state { State, database }
+import ./state { database }
 
 const max_operating_points = 100_000
 const max_kept_differences = 10_000
-
-// Edits that resample take turns, or several could each count on the same spare memory.
-pub shared port ResampleTurns = semaphore.Semaphore
 
 // Outside a session this holds no tables, or each idle client would keep an old version in memory.
 // All that it holds is Frozen, since the rules in memory.stet count only that, and since a
@@ -61,11 +52,11 @@ fn Client.respond(edit self, request: Request) -> Text {
   }
 
   // Only COMMIT saves anything. It commits the open session, and isn't confirmed unless that works.
-  claim before commit(session) {
+  claim before commits.commit(session) {
     request is :commit and identical(old @session, some(session))
   }
 
-  claim if request is :commit and succeeds { commit returned _ }
+  claim if request is :commit and succeeds { commits.commit returned _ }
 
   // REPLAY never says that nothing changed just because it had no points.
   claim if request is :replay(_) and succeeds { @points.size > 0 }
@@ -85,10 +76,10 @@ fn Client.respond(edit self, request: Request) -> Text {
     :check => {
       session = @session else fail Rejection.no_session
       state = database.state()
-      compute(() => check(session, state.calibration()))
+      compute(() => commits.check(session, state.calibration()))
     }
     :commit => {
-      revision = commit(@session else fail Rejection.no_session)
+      revision = commits.commit(@session else fail Rejection.no_session)
       @session = none
       "OK {revision}"
     }
@@ -147,59 +138,10 @@ fn Client.drop_report(edit self) {
   if edit @session is some(session) { session.set_report(none) }
 }
 
-// Work that goes through every table runs on a helper thread, while other clients are served.
-fn compute<R: Copy + Owned>(work: pure fn() -> R fails Rejection) -> R {
-  cores.compute(work) else fail Rejection.busy
-}
-
-// Returns the session after the edit, and the reply.
-fn resample(session: Session, command: Edit) -> (Session, Text) {
-  semaphore.with_permit(ResampleTurns, () => {
-    if not memory.has_room_for_edit(session, command) { fail Rejection.full }
-    compute(() => {
-      var edited = copy session
-      reply = edited.apply(command)
-      (edited, reply)
-    })
-  }) catch tasks.CancelReason(_) {
-    fail Rejection.busy
-  }
-}
-
 fn Client.replay(edit self, tables: [Name]) -> Text {
   edit session = @session else fail Rejection.no_session
   report = compute(() => replay(session.base, session.draft, tables, @points, max_kept_differences))
   reply = "OK {report.kept()} {report.total}"
   session.set_report(Frozen.of(report))
   reply
-}
-
-fn check(session: Session, latest: Calibration) -> Text {
-  violations = checks.find_violations(latest, merge(session.base, session.draft, latest))
-  queries.listing(violations.map(violation => violation.words()))
-}
-
-// Returns the new revision, once it's on disk.
-fn commit(session: Session) -> Int {
-  claim before State.commit(_, base, draft) {
-    identical(base, session.base.value) and identical(draft, session.draft)
-  }
-
-  claim if succeeds { saved_state.Database.change returned _ }
-  claim if succeeds {
-    any State.commit(_, _, _) returned revision { revision == result }
-  }
-
-  // A large commit can run out of memory as it's saved.
-  tasks.isolated(limits: memory.limits_for_commit(), () => {
-    database.change(
-      rules.no_caller(),
-      (state, _) => state.commit(session.base, session.draft),
-    ) catch error.Error(failure) {
-      Log.line("can't save a commit: {failure}")
-      fail if failure.had_no_effect() { Rejection.unsaved } else { Rejection.uncertain }
-    }
-  }) catch tasks.StopReport(stop) {
-    fail if stop.had_side_effect { Rejection.uncertain } else { Rejection.unsaved }
-  }
 }

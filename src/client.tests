@@ -1,8 +1,10 @@
+import semaphore
 import sim
 import ./axis { Axis }
 import ./calibration { Calibration }
+import ./long_work
 
-with ResampleTurns = semaphore.Semaphore.new(1)
+with long_work.ResampleTurns = semaphore.Semaphore.new(1)
 
 fn client_with_an_edit() -> Client {
   var base = Calibration.empty()

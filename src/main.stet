@@ -10,13 +10,14 @@ import system
 import tasks
 import server/listener
 import server/saved_state
-import ./client
+import ./commits
+import ./long_work
 import ./state { database }
 import ./talk
 
 // Nothing is saved without going through the merge. `attend` is the store's own upkeep.
 claim never uses saved_state.Store except [
-  client.commit,
+  commits.commit,
   saved_state.Database.state,
   saved_state.Database.attend,
 ]
@@ -43,7 +44,7 @@ fn main() {
   options = cli.read<Options>("calibration-server")
   folder: Path = options.data?.path() else "data"
   with saved_state.Store = database.open_in(folder),
-      client.ResampleTurns = semaphore.Semaphore.new(1) {
+      long_work.ResampleTurns = semaphore.Semaphore.new(1) {
     database.upkeep().run(() => serve(options.port))
   }
 }
