@@ -22,72 +22,104 @@ pub type Request =
 
 const max_page_size = 1_000
 
-const commands: List<Text> = [
-  "AXES", "TABLES", "SHOW", "LOOKUP", "BEGIN", "COMMIT", "ABORT", "AXIS", "TABLE", "SET", "SCALE",
-  "SMOOTH", "MOVE", "RANGE", "SLOPE", "LIMIT", "DROP", "CLEAR", "PAGE", "RULES", "CHECK",
-  "INSERT", "REMOVE", "RESPACE", "REGRID", "REVERT",
-]
+// Every command has a row here, and an arm in `parse` for its arguments. A quick one never waits,
+// and takes about a millisecond at most, so a run of their replies can share a write.
+table Command | word: Str | is_quick: Bool {
+  axes        | "AXES"    | false
+  tables      | "TABLES"  | false
+  show        | "SHOW"    | false
+  rules       | "RULES"   | false
+  lookup      | "LOOKUP"  | true
+  begin       | "BEGIN"   | true
+  check       | "CHECK"   | false
+  commit      | "COMMIT"  | false
+  abort       | "ABORT"   | true
+  axis        | "AXIS"    | true
+  table       | "TABLE"   | true
+  set         | "SET"     | true
+  scale       | "SCALE"   | true
+  smooth      | "SMOOTH"  | true
+  move        | "MOVE"    | false
+  insert      | "INSERT"  | false
+  remove      | "REMOVE"  | false
+  respace     | "RESPACE" | false
+  regrid      | "REGRID"  | false
+  range       | "RANGE"   | true
+  slope       | "SLOPE"   | true
+  limit       | "LIMIT"   | true
+  drop        | "DROP"    | true
+  revert      | "REVERT"  | true
+  points      | "POINTS"  | false
+  clear       | "CLEAR"   | false
+  replay      | "REPLAY"  | false
+  drift       | "DRIFT"   | false
+  page        | "PAGE"    | false
+}
+
+// Returns the command that a line's first word names.
+fn find_command(line: [u8]) -> Command? {
+  word = try line.words().first()
+  Command.all.first_where(command => command.word.bytes == word)
+}
+
+pub fn is_quick(line: [u8]) -> Bool { find_command(line) is some(command) and command.is_quick }
 
 pub fn parse(line: [u8]) -> Request {
   text = line.utf8() else fail Rejection.unknown
   words = text.words().list()
-  match words {
-    ["AXES"] => :query(:axes)
-    ["TABLES"] => :query(:tables)
-    ["SHOW", table] => :query(:show(parse_name(table)))
-    ["RULES", table] => :query(:rules(parse_name(table)))
-    ["LOOKUP", table, speed, load] =>
+  if words.is_empty() { fail Rejection.blank }
+  command = find_command(line) else fail Rejection.unknown
+  args = words[1..]
+  match (command, args) {
+    (:axes, []) => :query(:axes)
+    (:tables, []) => :query(:tables)
+    (:show, [table]) => :query(:show(parse_name(table)))
+    (:rules, [table]) => :query(:rules(parse_name(table)))
+    (:lookup, [table, speed, load]) =>
       :query(:lookup(parse_name(table), parse_point(speed), parse_point(load)))
-    ["BEGIN"] => :begin
-    ["CHECK"] => :check
-    ["COMMIT"] => :commit
-    ["ABORT"] => :abort
-    ["AXIS", name, quantity, ..] => :change(
-      :add_axis(parse_name(name), Axis(parse_quantity(quantity), words[3..].map(parse_point)))
+    (:begin, []) => :begin
+    (:check, []) => :check
+    (:commit, []) => :commit
+    (:abort, []) => :abort
+    (:axis, [name, quantity, ..]) => :change(
+      :add_axis(parse_name(name), Axis(parse_quantity(quantity), args[2..].map(parse_point)))
     )
-    ["TABLE", name, speeds, loads, ..] => :change(
-      :add_table(
-        parse_name(name),
-        parse_name(speeds),
-        parse_name(loads),
-        words[4..].map(parse_cell),
-      )
+    (:table, [name, speeds, loads, ..]) => :change(
+      :add_table(parse_name(name), parse_name(speeds), parse_name(loads), args[3..].map(parse_cell))
     )
-    ["SET", table, speeds, loads, _, ..] =>
-      :change(:set(parse_name(table), parse_region(speeds, loads), words[4..].map(parse_cell)))
-    ["SCALE", table, speeds, loads, factor] =>
+    (:set, [table, speeds, loads, _, ..]) =>
+      :change(:set(parse_name(table), parse_region(speeds, loads), args[3..].map(parse_cell)))
+    (:scale, [table, speeds, loads, factor]) =>
       :change(:scale(parse_name(table), parse_region(speeds, loads), parse_factor(factor)))
-    ["SMOOTH", table, speeds, loads] =>
+    (:smooth, [table, speeds, loads]) =>
       :change(:smooth(parse_name(table), parse_region(speeds, loads)))
-    ["MOVE", axis, from, to] =>
+    (:move, [axis, from, to]) =>
       :change(:reshape(parse_name(axis), :move(parse_point(from), parse_point(to))))
-    ["INSERT", axis, _, ..] =>
-      :change(:reshape(parse_name(axis), :insert(words[2..].map(parse_point))))
-    ["REMOVE", axis, _, ..] =>
-      :change(:reshape(parse_name(axis), :remove(words[2..].map(parse_point))))
-    ["RESPACE", axis, _, ..] =>
-      :change(:reshape(parse_name(axis), :respace(words[2..].map(parse_point))))
-    ["REGRID", table, speeds, loads] =>
+    (:insert, [axis, _, ..]) =>
+      :change(:reshape(parse_name(axis), :insert(args[1..].map(parse_point))))
+    (:remove, [axis, _, ..]) =>
+      :change(:reshape(parse_name(axis), :remove(args[1..].map(parse_point))))
+    (:respace, [axis, _, ..]) =>
+      :change(:reshape(parse_name(axis), :respace(args[1..].map(parse_point))))
+    (:regrid, [table, speeds, loads]) =>
       :change(:regrid(parse_name(table), parse_name(speeds), parse_name(loads)))
-    ["RANGE", table, low, high] => :change(:set_range(parse_name(table), parse_range(low, high)))
-    ["SLOPE", table, along, "none"] =>
+    (:range, [table, low, high]) => :change(:set_range(parse_name(table), parse_range(low, high)))
+    (:slope, [table, along, "none"]) =>
       :change(:set_slope(parse_name(table), parse_quantity(along), none))
-    ["SLOPE", table, along, rise, run] =>
+    (:slope, [table, along, rise, run]) =>
       :change(:set_slope(parse_name(table), parse_quantity(along), parse_slope(rise, run)))
-    ["LIMIT", lower, upper, margin] =>
+    (:limit, [lower, upper, margin]) =>
       :change(:set_limit(parse_pair(lower, upper), parse_cell(margin)))
-    ["DROP", "AXIS", name] => :change(:drop(:axis(parse_name(name))))
-    ["DROP", "TABLE", name] => :change(:drop(:table(parse_name(name))))
-    ["DROP", "LIMIT", lower, upper] => :change(:drop(:limit(parse_pair(lower, upper))))
-    ["REVERT", table] => :change(:revert(parse_name(table)))
-    ["POINTS", ..] => :add_points(parse_operating_points(words[1..]))
-    ["CLEAR"] => :clear_points
-    ["REPLAY", ..] => :replay(words[1..].map(parse_name))
-    ["DRIFT", ..] => :drift(words[1..].map(parse_name))
-    ["PAGE", skip, count] => :page(parse_count(skip), parse_page_size(count))
-    [word, ..] if commands.any(command => command == word) => fail Rejection.args
-    [] => fail Rejection.blank
-    else => fail Rejection.unknown
+    (:drop, ["AXIS", name]) => :change(:drop(:axis(parse_name(name))))
+    (:drop, ["TABLE", name]) => :change(:drop(:table(parse_name(name))))
+    (:drop, ["LIMIT", lower, upper]) => :change(:drop(:limit(parse_pair(lower, upper))))
+    (:revert, [table]) => :change(:revert(parse_name(table)))
+    (:points, _) => :add_points(parse_operating_points(args))
+    (:clear, []) => :clear_points
+    (:replay, _) => :replay(args.map(parse_name))
+    (:drift, _) => :drift(args.map(parse_name))
+    (:page, [skip, count]) => :page(parse_count(skip), parse_page_size(count))
+    else => fail Rejection.args
   }
 }
 

@@ -1,3 +1,5 @@
+import sim
+
 // Returns the words that a line is refused with.
 fn refusal(line: Str) -> Text {
   _ = parse(line) catch rejection { return rejection.words() }
@@ -51,4 +53,32 @@ test "any bytes are parsed or refused, with no panic" (line: List<u8>) {
     expect not rejection.words().is_empty()
     return
   }
+}
+
+test "a commit, or a request that may be long, never counts as quick" {
+  request = each(
+    "COMMIT",
+    "CHECK",
+    "REPLAY",
+    "DRIFT",
+    "POINTS 1 1",
+    "MOVE rpm 1 2",
+    "INSERT rpm 1",
+    "REMOVE rpm 1",
+    "RESPACE rpm 1 2",
+    "REGRID SET rpm map",
+    "TABLES",
+  )
+  expect not is_quick("{each("", " ", "\t")}{request}{each("", " ")}")
+}
+
+expect is_quick("BEGIN") and is_quick("LOOKUP spark 0 0")
+expect is_quick(" BEGIN\r") and is_quick("LOOKUP\tspark 0 0")
+
+// It's asked in the connection's own task, where running out of memory would lose the session.
+test "finding whether a line is quick takes no memory" {
+  line = "SET spark * *{" 1".repeat(4096)}"
+  var found = false
+  expect sim.bytes_allocated(() => { found = is_quick(line) }) == 0
+  expect found
 }

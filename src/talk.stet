@@ -3,22 +3,18 @@ import net
 import tasks
 import server/listener
 import ./client { Client }
+import ./protocol { is_quick }
 
 const max_line_size = 64 << 10
-
-// These never wait, and take about a millisecond at most, so a run of their replies shares a write.
-const quick_commands: List<Text> = [
-  "LOOKUP", "BEGIN", "ABORT", "AXIS", "TABLE", "SET", "SCALE", "SMOOTH", "RANGE", "SLOPE", "LIMIT",
-  "DROP", "REVERT",
-]
 
 pub const options: listener.Options = listener.Options {
   idle_timeout: 1h,  // A calibrator may think for a long time with a session open.
   request_read_timeout: 30s,
   shutdown_timeout: 4s,
   queues_new_callers: false,  // or a new client's lookup could wait for another's replay to end
-  // A browser's first line is never a command, so it gets `ERR unknown` and is closed like any
-  // other.
+  // The server doesn't speak HTTP. This only turns off the listener's check for browsers, which
+  // would close a connection that begins as HTTP, TLS or STUN does, with no reply. Such a line is
+  // never a command, so `handle_connection` closes it instead, after `ERR unknown`.
   http: true,
   files_per_connection: 0,
   // This covers a session on the largest calibration, with all its operating points. Edited tables
@@ -58,11 +54,6 @@ fn send_reply(edit connection: listener.Connection, line: [u8], reply: [u8]) {
 
   connection.send(reply)
   if not is_quick(line) { connection.flush() }
-}
-
-fn is_quick(line: [u8]) -> Bool {
-  (word, _) = line.cut(' ')
-  quick_commands.any(command => word == command.bytes)
 }
 
 spec fn has_flushed() -> Bool {
