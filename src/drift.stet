@@ -3,10 +3,10 @@ part proofs/drift
 
 import ./axis { GridLine, grid_lines }
 import ./calibration { Calibration }
+import ./comparison { changed_tables, difference_at, is_compared }
 import ./grid { Grid }
 import ./limit
 import ./numbers { Name, OperatingPoint, Point }
-import ./replay { changed_tables, is_compared }
 
 pub data Change { at: OperatingPoint, amount: Int }
 
@@ -101,8 +101,8 @@ pub fn drift(before: Calibration, after: Calibration, names: [Name]) -> List<Dri
   found
 }
 
-// As with a limit, the difference is largest where two grid lines cross. Those are visited in the
-// order that breaks ties, so a later change has to be strictly larger.
+// The places where grid lines cross are visited in the order that breaks ties, so a later change
+// has to be strictly larger.
 fn worst_change(before: Grid, after: Grid) -> Change? {
   claim if result is some(worst) { is_worst(before, after, worst) }
   claim lookups_differ_by_at_most(before, after, (result?.amount else 0).abs())
@@ -144,12 +144,5 @@ fn change_at(before: Grid, after: Grid, column: GridLine, row: GridLine) -> Int 
 
   claim result == change_of(before, after, column.point, row.point)
 
-  old_area = i128(column.on_first.width * row.on_first.width)
-  new_area = i128(column.on_second.width * row.on_second.width)
-  difference = after.numerator(column.on_second, row.on_second) * old_area
-    - before.numerator(column.on_first, row.on_first) * new_area
-  if difference == 0 { return 0 }
-  size = Int.of((difference.abs() - 1) / (old_area * new_area) + 1)
-    else panic("two cells are less than 2^32 apart")
-  if difference < 0 { -size } else { size }
+  difference_at(before, after, column, row).round_away_from_zero()
 }

@@ -4,6 +4,7 @@ part proofs/limit
 
 import server/store
 import ./axis { Axis, Position }
+import ./comparison { Fraction, difference_at }
 import ./grid { Grid, blend }
 import ./numbers { Margin, OperatingPoint, Point, is_rounding }
 
@@ -41,8 +42,7 @@ pub spec fn holds_on_grid_lines(lower: Grid, upper: Grid, margin: Int) -> Bool {
   }
 }
 
-// Returns the first place where the limit is broken. The grid lines of the two tables cut the plane
-// into rectangles. In each one the difference is bilinear, so it's largest at a corner.
+// Returns the first place where the two tables' grid lines cross and the limit is broken.
 pub fn find_excess(lower: Grid, upper: Grid, margin: Margin) -> Excess? {
   claim (result is none) == holds_on_grid_lines(lower, upper, margin)
 
@@ -78,11 +78,7 @@ fn excess_at(
 
   claim (result is none) == holds_at(lower, upper, margin, column.point, row.point)
 
-  lower_area = i128(column.on_first.width * row.on_first.width)
-  upper_area = i128(column.on_second.width * row.on_second.width)
-  excess = (lower.numerator(column.on_first, row.on_first) + lower_area * margin) * upper_area
-    - upper.numerator(column.on_second, row.on_second) * lower_area
-  if excess <= 0 { return none }
-  Int.of((excess - 1) / (lower_area * upper_area) + 1)
-    else panic("two cells and a margin add up to less than 2^33")
+  room = difference_at(lower, upper, column, row)
+  excess = Fraction { ..room, numerator: room.denominator * margin - room.numerator }
+  if excess.numerator > 0 { excess.round_away_from_zero() } else { none }
 }

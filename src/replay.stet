@@ -1,5 +1,6 @@
 // Runs operating points through the old and new versions of tables, and ranks the differences.
 import ./calibration { Calibration }
+import ./comparison { changed_tables }
 import ./numbers { Cell, Name, OperatingPoint }
 import ./rejection { Rejection }
 
@@ -16,52 +17,6 @@ pub type Report {
   pub readonly total: Int,
 }
   claim every difference in @largest { difference.table < @tables.size }
-
-// The named tables are compared, or if there are none, all those that are in both versions.
-pub spec fn is_compared(
-  before: Calibration,
-  after: Calibration,
-  names: [Name],
-  name: Name,
-) -> Bool {
-  before.tables.has(name) and after.tables.has(name) and (names.is_empty() or names.has(name))
-}
-
-// Returns the compared tables whose grids differ, in order of name.
-pub fn changed_tables(before: Calibration, after: Calibration, names: [Name]) -> List<Name> {
-  claim succeeds == every name in names { before.tables.has(name) and after.tables.has(name) }
-  claim if succeeds {
-    every name: Name {
-      result.has(name)
-        == (is_compared(before, after, names, name)
-          and before.tables[name].grid != after.tables[name].grid)
-    }
-  }
-
-  candidates = if names.is_empty() {
-    after.tables.keys().filter(name => before.tables.has(name))
-  } else {
-    Set.of(names).keys()
-  }
-
-  prove every name: Name {
-    candidates.has(name)
-      == if names.is_empty() {
-        before.tables.has(name) and after.tables.has(name)
-      } else {
-        names.has(name)
-      }
-  }
-
-  changed = candidates.filter(name => before.table(name).grid != after.table(name).grid)
-  prove every name: Name {
-    changed.has(name)
-      == (is_compared(before, after, names, name)
-        and before.tables[name].grid != after.tables[name].grid)
-  }
-
-  changed.sorted()
-}
 
 // The report keeps at most `keep` differences.
 pub fn replay(
