@@ -10,7 +10,7 @@ pub type Quantity = speed | load
 pub type Axis {
   pub readonly quantity: Quantity,
   pub readonly points: List<Point>,
-  pub readonly version: Int = 0,  // Calibration explains versions.
+  pub readonly version: Int = 0,  // See `Calibration.next_version`.
 }
   claim 2 <= @points.size <= max_points
   // An axis always increases strictly.

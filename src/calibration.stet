@@ -16,9 +16,7 @@ pub type Calibration {
   pub readonly axes: Frozen<Map<Name, Axis>> = Frozen.of(Map()),
   pub readonly tables: Frozen<Map<Name, Frozen<Table>>> = Frozen.of(Map()),
   pub readonly limits: Frozen<Map<Pair, Limit>> = Frozen.of(Map()),
-  // Each edit gives its axis, tables or limit a new version, so that it conflicts with another
-  // session's even if it changed nothing else. This is the highest so far. It outlasts a dropped
-  // part, so that one which is made again can't be taken for the original.
+  // The highest version that any part has had. See `next_version`.
   pub readonly last_version: Int = 0,
 }
   // Every table is on the current points of the axes that it names.
@@ -119,11 +117,21 @@ pub spec fn Calibration.version_of(self, part: Part) -> Int? {
   }
 }
 
+// Each edit gives its axis, tables or limit a new version. The merge finds edits by comparing
+// parts, so this makes one conflict with another session's even if it changed nothing else. The
+// count outlasts a dropped part, so one that's made again can't be taken for the original.
+//
+// An edit calls this only once it can't be refused, since a refused one has to change nothing.
+fn Calibration.next_version(edit self) -> Int {
+  @last_version += 1
+  @last_version
+}
+
 pub fn Calibration.add_axis(edit self, name: Name, axis: Axis) {
   if @axes.has(name) { fail Rejection.exists(:axis(name)) }
   if @axes.size >= max_axes { fail Rejection.full }
-  @last_version += 1
-  put(edit @axes, name, axis.with_version(@last_version))
+  version = @next_version()
+  put(edit @axes, name, axis.with_version(version))
 }
 
 pub fn Calibration.add_table(
@@ -136,16 +144,15 @@ pub fn Calibration.add_table(
   if @tables.has(name) { fail Rejection.exists(:table(name)) }
   if @tables.size >= max_tables { fail Rejection.full }
   grid = Grid(@axis(speed_axis), @axis(load_axis), values)
-  @last_version += 1
-  put(edit @tables, name, Frozen.of(Table { speed_axis, load_axis, grid, version: @last_version }))
+  version = @next_version()
+  put(edit @tables, name, Frozen.of(Table { speed_axis, load_axis, grid, version }))
 }
 
 // Replaces a table with an edited copy, which has to be on the same axes.
 pub fn Calibration.update_table(edit self, name: Name, take edited: Table) {
   require @tables.has(name), is_on_axes(edited, @axes)
 
-  @last_version += 1
-  edited.version = @last_version
+  edited.version = @next_version()
   put(edit @tables, name, Frozen.of(edited))
 }
 
@@ -180,8 +187,9 @@ pub fn Calibration.reshape_axis(edit self, axis_name: Name, change: Reshape) -> 
 
   claim every name, _ in @tables { (old @tables).has(name) }
 
-  version = @last_version.checked_add(1) else panic("there are fewer than 2^63 edits")
-  reshaped = @axis(axis_name).reshaped(change).with_version(version)
+  axis = @axis(axis_name).reshaped(change)
+  version = @next_version()
+  reshaped = axis.with_version(version)
   var axes = copy @axes.value, tables = Map<Name, Frozen<Table>>()
   axes[axis_name] = reshaped
   for name, table in @tables {
@@ -274,8 +282,8 @@ pub fn Calibration.set_limit(edit self, pair: Pair, margin: Margin) {
   if not @tables.has(pair.upper) { fail Rejection.missing(:table(pair.upper)) }
   if pair.lower == pair.upper { fail Rejection.bad }
   if @limits.size >= max_limits and not @limits.has(pair) { fail Rejection.full }
-  @last_version += 1
-  put(edit @limits, pair, Limit { margin, version: @last_version })
+  version = @next_version()
+  put(edit @limits, pair, Limit { margin, version })
 }
 
 // Removes a part that no other part needs.

@@ -10,7 +10,7 @@ import ./numbers { Margin, OperatingPoint, Point, is_rounding }
 
 pub data Limit {
   margin: Margin,
-  version: Int = 0,  // Calibration explains versions.
+  version: Int = 0,  // See `Calibration.next_version`.
 }
 
 pub Limit is store.Row {

@@ -27,7 +27,7 @@ pub data Table {
   range: Range = Range { low: Cell.min_value(), high: Cell.max_value() },
   speed_slope: Slope? = none,
   load_slope: Slope? = none,
-  version: Int = 0,  // Calibration explains versions.
+  version: Int = 0,  // See `Calibration.next_version`.
   // The merge needs these, since a table can join an axis and leave it while one session is open.
   former_axes: Frozen<List<FormerAxis>> = Frozen.of([]),
 }
