@@ -1,11 +1,12 @@
 // One whole version of the controller's data. Versions share the tables that they have in common,
 // and copying one takes no memory.
 import ./axis { Axis, Reshape, is_reshaped }
+import ./former_axes { former_axes_after_regrid }
 import ./grid { Grid, is_resampling }
 import ./limit { Limit }
 import ./numbers { Cell, Margin, Name, Pair }
 import ./rejection { Part, Rejection }
-import ./table { FormerAxis, Table }
+import ./table { Table }
 
 // These quotas bound the server's memory, and the work of one request.
 const max_axes = 1_000
@@ -54,8 +55,8 @@ pub spec fn has_versions_up_to(
     and every _, limit in limits { limit.version <= last }
 }
 
-// Puts parts together, if they agree with each other. Versions up to `used_version` won't be given
-// out again, even if none of these parts has them.
+// Puts parts together. One that doesn't agree with the others is a conflict, which `merge` relies
+// on. Versions up to `used_version` won't be given out again, even if none of these parts has them.
 pub fn Calibration.new(
   take axes: Map<Name, Axis>,
   take tables: Map<Name, Frozen<Table>>,
@@ -235,23 +236,8 @@ pub fn Calibration.regrid(
   (speeds, loads) = (@axis(speed_axis), @axis(load_axis))
   if speeds.quantity is not :speed or loads.quantity is not :load { fail Rejection.quantity }
   grid = table.grid.resampled(speeds, loads)
-  former_axes = if base.tables.get(name) is some(original) {
-    Frozen.of(@former_axes_after_regrid(table, original))
-  } else {
-    table.former_axes
-  }
-
+  former_axes = former_axes_after_regrid(base, self, name)
   @update_table(name, Table { ..table.value, speed_axis, load_axis, grid, former_axes })
-}
-
-// Each axis is listed once. A dropped one is forgotten, as any change to it conflicts with the
-// drop.
-fn Calibration.former_axes_after_regrid(self, table: Table, original: Table) -> List<FormerAxis> {
-  var axes =
-    table.former_axes.filter(axis => @axes.has(axis.name) and not original.uses_axis(axis.name))
-  axes.push(FormerAxis { name: original.speed_axis, version: @last_version })
-  axes.push(FormerAxis { name: original.load_axis, version: @last_version })
-  axes
 }
 
 // Puts a table back as it is in `base`, the version that the session began from.

@@ -1,10 +1,13 @@
 // Merges a session's edits with the commits that others have made since it began. In this file,
 // `base` is the version that the session began from, `mine` has its edits, and `theirs` is the
 // latest commit.
+//
+// An axis change conflicts with concurrent edits to any table that uses the axis. A table holds a
+// copy of each of its axes, version included, so that rule comes to the three cases in `merge`.
 part proofs/merge
 
 import ./calibration { Calibration }
-import ./numbers { Name }
+import ./former_axes { find_regrid_clash, regrids_from_changed_axis }
 import ./rejection { Rejection }
 
 pub fn merge(base: Calibration, mine: Calibration, theirs: Calibration) -> Calibration {
@@ -41,10 +44,16 @@ pub fn merge(base: Calibration, mine: Calibration, theirs: Calibration) -> Calib
     fail Rejection.conflict(:table(name))
   }
 
+  // Case 1: the table was on the axis in `base`. The side that changed the axis had to resample,
+  // regrid or drop the table, so an edit by the other side has just been found as a clash.
+  prove not edits_from_changed_axis(base, mine, theirs)
+    and not edits_from_changed_axis(base, theirs, mine)
+
   if find_clash(base.limits, mine.limits, theirs.limits) is some(pair) {
     fail Rejection.conflict(:limit(pair))
   }
 
+  // Case 2: the table joined the axis and left it again, in others' commits since `base`.
   if find_regrid_clash(base, mine, theirs) is some(name) { fail Rejection.conflict(:table(name)) }
 
   axes = combine(base.axes, mine.axes, theirs.axes)
@@ -54,7 +63,9 @@ pub fn merge(base: Calibration, mine: Calibration, theirs: Calibration) -> Calib
   proof sizes_add_up(base.tables, mine.tables, theirs.tables, tables)
   proof sizes_add_up(base.limits, mine.limits, theirs.limits, limits)
 
-  // This also finds a table that one side made on an axis which the other side changed.
+  // Case 3: one side made the table on the axis, or regridded it there. Its copy of the axis isn't
+  // the changed one, so `Calibration.new` refuses that table as a conflict. It does the same for a
+  // limit on a table that the other side dropped.
   Calibration(axes, tables, limits, theirs.last_version)
 }
 
@@ -94,22 +105,6 @@ pub spec fn edits_from_changed_axis(
     editor.tables.get(name) != table
       and (changer.axes.get(table.speed_axis) != base.axes.get(table.speed_axis)
         or changer.axes.get(table.load_axis) != base.axes.get(table.load_axis))
-  }
-}
-
-// A commit since `base` regridded a table from an axis that `mine` changed or dropped. An earlier
-// one may have put the table on that axis, so `base` needn't have it there.
-pub spec fn regrids_from_changed_axis(
-  base: Calibration,
-  theirs: Calibration,
-  mine: Calibration,
-) -> Bool {
-  any name, table in theirs.tables {
-    any former in table.former_axes.value {
-      base.axes.has(former.name)
-        and mine.axes.get(former.name) != base.axes.get(former.name)
-        and not (base.tables.get(name) is some(was) and was.former_axes.has(former))
-    }
   }
 }
 
@@ -163,23 +158,6 @@ fn find_clash<K: Key + Copy + Owned, V: Equal>(
 
   for key in mine.keys() + base.keys() {
     if mine.get(key) != base.get(key) and theirs.get(key) != base.get(key) { return key }
-  }
-
-  none
-}
-
-// Returns a table that others have regridded from an axis that this session changed or dropped.
-fn find_regrid_clash(base: Calibration, mine: Calibration, theirs: Calibration) -> Name? {
-  claim (result is not none) == regrids_from_changed_axis(base, theirs, mine)
-
-  for name, table in theirs.tables {
-    if base.tables.get(name) == table { continue }
-    for former in table.former_axes.value {
-      if base.axes.get(former.name) is some(axis) and mine.axes.get(former.name) != axis {
-        is_old = base.tables.get(name) is some(was) and was.former_axes.has(former)
-        if not is_old { return name }
-      }
-    }
   }
 
   none

@@ -14,8 +14,7 @@ pub type Step = Int where -(1 << 32) < it < 1 << 32
 
 pub fn Slope.allows(self, step: Step, gap: Point) -> Bool { step.abs() * @run <= @rise * gap }
 
-// An axis that a table was on at the start of a session which regridded it. `version` is the
-// draft's last at that time, and tells one such session from another.
+// An axis that a table has been regridded from. former_axes.stet explains these.
 pub data FormerAxis { name: Name, version: Int }
 
 // The grid has its own copy of each axis, so a table can be looked up by itself. A Calibration
@@ -28,7 +27,6 @@ pub data Table {
   speed_slope: Slope? = none,
   load_slope: Slope? = none,
   version: Int = 0,  // See `Calibration.next_version`.
-  // The merge needs these, since a table can join an axis and leave it while one session is open.
   former_axes: Frozen<List<FormerAxis>> = Frozen.of([]),
 }
 
