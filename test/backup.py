@@ -1,29 +1,18 @@
 #!/usr/bin/env python3
-"""Backs up the built server's data and restores it, with the commands that README.md gives.
-
-The test runner sets PROGRAM and PORT.
-"""
-import os
-import socket
+"""Backs up the built server's data and restores it, with the commands that README.md gives."""
 import subprocess
 
-PROGRAM, PORT = os.environ["PROGRAM"], int(os.environ["PORT"])
+from harness import Client, serving, shut_down
 
 
 def serve(*exchanges):
     """Starts the server, checks the reply to each request, and stops it."""
-    server = subprocess.Popen([PROGRAM, "--port", str(PORT), "--data", "data"], stdout=subprocess.PIPE)
-    try:
-        assert server.stdout.readline().startswith(b"listening on")
-        with socket.create_connection(("127.0.0.1", PORT), timeout=60) as client, client.makefile() as replies:
-            for request, reply in exchanges:
-                client.sendall(f"{request}\n".encode())
-                found = replies.readline().strip()
-                assert found == reply, f"{request} gave {found}"
-        server.terminate()
-        assert server.wait(30) == 0
-    finally:
-        server.kill()
+    with serving("data") as server:
+        client = Client()
+        for request, reply in exchanges:
+            client.expect(reply, request)
+        client.close()
+        shut_down(server)
 
 
 serve(

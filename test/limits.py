@@ -1,51 +1,30 @@
 #!/usr/bin/env python3
 """Runs the built server with every quota full, and kills it to see that a commit was kept.
 
-The test runner sets PROGRAM and PORT. An argument sets the number of tables that are replayed.
+An argument sets the number of tables that are replayed.
 """
-import os
-import socket
-import subprocess
 import sys
 import time
 from concurrent.futures import ThreadPoolExecutor
 
-PROGRAM, PORT = os.environ["PROGRAM"], int(os.environ["PORT"])
+from harness import Client, add_all_points, commit_large_setup, points_at, serving, shut_down
+
 AXES = TABLES = LIMITS = 1000
 AXIS_SIZE, POINTS = 64, 100_000
 REPLAYED = int(sys.argv[1]) if len(sys.argv) > 1 else 50
 
 
-class Client:
+class TimedClient(Client):
+    """This waits longer for a reply, and prints which requests were slow."""
+
     def __init__(self):
-        self.stream = socket.create_connection(("127.0.0.1", PORT), timeout=300).makefile("rw")
-
-    def send(self, *words):
-        self.stream.write(" ".join(map(str, words)) + "\n")
-        self.stream.flush()
-
-    def receive(self):
-        line = self.stream.readline().strip()
-        if line.startswith("LIST "):
-            return [self.stream.readline().strip() for _ in range(int(line[5:]))]
-        return line
-
-    def ask(self, *words):
-        self.send(*words)
-        return self.receive()
+        super().__init__(timeout=300)
 
     def expect(self, reply, *words):
         began = time.monotonic()
-        found = self.ask(*words)
-        assert found == reply, f"{words[:4]} gave {found}"
+        super().expect(reply, *words)
         if (took := time.monotonic() - began) > 0.1:
-            print(f"{words[0]} took {took:.2f} s")
-
-
-def start(folder="data"):
-    server = subprocess.Popen([PROGRAM, "--port", str(PORT), "--data", folder], stdout=subprocess.PIPE)
-    assert server.stdout.readline().startswith(b"listening on")
-    return server
+            print(f"{words[0][:40]} took {took:.2f} s")
 
 
 def fill(client):
@@ -82,11 +61,11 @@ def move_and_replay(client, other):
     other.expect("OK -1999999900", "LOOKUP t0 0 1000")
     assert client.receive() == f"OK 10000 {REPLAYED * POINTS}"
     print(f"REPLAY of {REPLAYED} tables took {time.monotonic() - began:.2f} s")
-    lines = [line for skip in range(0, 11_000, 1000) for line in client.ask("PAGE", skip, 1000)]
+    lines = [line for skip in range(0, 11_000, 1000) for line in client.ask("PAGE", skip, 1000).rows]
     sizes = [abs(int(line.split()[-1])) for line in lines]
     assert len(set(lines)) == 10_000 and sizes == sorted(sizes, reverse=True)
 
-    client.expect([], "CHECK")
+    client.expect("LIST 0", "CHECK")
     client.expect("OK 2", "COMMIT")
 
 
@@ -102,9 +81,9 @@ def reshape_and_drift(client):
         client.expect("OK", f"REGRID t{i} rpm{(i + 1) % (AXES - 1)} map")
 
     began = time.monotonic()
-    lines = [line.split() for line in client.ask("DRIFT")]
+    lines = [line.split() for line in client.ask("DRIFT").rows]
     print(f"DRIFT took {time.monotonic() - began:.2f} s")
-    assert [line[0] for line in lines] == [line.split()[0] for line in client.ask("TABLES")]
+    assert [line[0] for line in lines] == [line.split()[0] for line in client.ask("TABLES").rows]
     # The last row is now held at the second, which is 396,650 lower, or 25 less in the smoothed t999.
     # The new speeds cost a fraction more.
     for table, _, load, change in lines:
@@ -114,7 +93,7 @@ def reshape_and_drift(client):
 
 def revert_every_table(client):
     client.expect("OK 2", "BEGIN")
-    loads = client.ask("AXES")[0].split()[2:]
+    loads = client.ask("AXES").rows[0].split()[2:]
     client.expect(f"OK {TABLES}", "RESPACE map 0 1")
     client.expect("ERR changed axis map", "REVERT t0")
     client.expect(f"OK {TABLES}", "RESPACE map", *loads)
@@ -122,7 +101,7 @@ def revert_every_table(client):
     for i in range(TABLES):
         client.expect("OK", f"REVERT t{i}")
     print(f"{TABLES} REVERTs took {time.monotonic() - began:.2f} s")
-    client.expect([], "DRIFT")
+    client.expect("LIST 0", "DRIFT")
     client.expect("OK", "ABORT")
 
     client.expect("OK 2", "BEGIN")
@@ -132,13 +111,13 @@ def revert_every_table(client):
     client.expect("OK 2", "COMMIT")
 
 
-def serve_others_during(request, reply):
+def serve_others_during(request, reply, *rows):
     """Each request takes as long as thousands of lookups, so many of those have to get past it."""
-    busy, other = Client(), Client()
+    busy, other = TimedClient(), TimedClient()
     busy.expect("OK 2", "BEGIN")
     busy.expect(f"OK {TABLES}", "MOVE map 2000 2001")
     busy.expect("OK", "RANGE t0 0 0")
-    busy.expect("OK 5000", "POINTS", *(f"{i} 5000" for i in range(5000)))
+    busy.expect("OK 5000", points_at(5000))
     busy.send("\n".join([request] * 10))
     with ThreadPoolExecutor() as pool:
         replies = pool.submit(lambda: [busy.receive() for _ in range(10)])
@@ -147,11 +126,12 @@ def serve_others_during(request, reply):
             assert other.ask("LOOKUP t0 0 1500") == "OK -1999999750"
             lookups += 1
         assert replies.result() == [reply] * 10, replies.result()
+        assert [found.rows for found in replies.result()] == [list(rows)] * 10
     assert lookups == 100, f"only {lookups} lookups were answered during ten of {request}"
 
 
 def race_for_one_table():
-    clients = [Client() for _ in range(50)]
+    clients = [TimedClient() for _ in range(50)]
     for client in clients:
         client.expect("OK 2", "BEGIN")
         client.expect("OK 4096", "SCALE t500 * * 1.0001")
@@ -163,14 +143,8 @@ def race_for_one_table():
 
 def commit_before_a_replay(client):
     """The replay takes seconds, and the three requests before it a small part of one."""
-    client.expect("OK 0", "BEGIN")
-    client.expect("OK", "AXIS rpm speed", *range(0, 640, 10))
-    client.expect("OK", "AXIS map load", *range(0, 640, 10))
-    for i in range(TABLES):
-        client.expect("OK", f"TABLE t{i} rpm map 1")
-    client.expect("OK 1", "COMMIT")
-    for load in range(20):
-        client.expect(f"OK {5000 * (load + 1)}", "POINTS", *(f"{speed} {load}" for speed in range(5000)))
+    commit_large_setup(client)
+    add_all_points(client)
     client.expect("OK 1", "BEGIN")
     client.expect("OK 1", "SET t0 0 0 2")
 
@@ -183,33 +157,27 @@ def commit_before_a_replay(client):
     assert answered < replayed / 2, f"the first replies took {answered:.2f} s, and the last {replayed:.2f} s"
 
 
-server = start()
-try:
-    client = Client()
+with serving("data"):
+    client = TimedClient()
     fill(client)
-    move_and_replay(client, Client())
+    move_and_replay(client, TimedClient())
     reshape_and_drift(client)
     revert_every_table(client)
     serve_others_during("MOVE map 1500 1500", f"OK {TABLES}")
     serve_others_during(f"RESPACE map {' '.join(map(str, range(AXIS_SIZE)))}", f"OK {TABLES}")
-    serve_others_during("DRIFT", sorted(f"t{i} {i % (AXES - 1)} 2000 1" for i in range(TABLES)))
-    serve_others_during("CHECK", ["range t0 0 0 -2000000000"])
+    serve_others_during("DRIFT", f"LIST {TABLES}", *sorted(f"t{i} {i % (AXES - 1)} 2000 1" for i in range(TABLES)))
+    serve_others_during("CHECK", "LIST 1", "range t0 0 0 -2000000000")
     serve_others_during("COMMIT", "ERR range t0 0 0 -2000000000")
     serve_others_during("REPLAY", "OK 0 0")
     race_for_one_table()
     client.expect("BYE too_long", "POINTS", "1 " * 40_000)
 
-    server.kill()
-    server.wait()
-    server = start()
-    client = Client()
+# That server was killed, and this one has to have its commits.
+with serving("data") as server:
+    client = TimedClient()
     client.expect("OK -1999999750", "LOOKUP t0 0 1500")
     client.expect("OK 3", "BEGIN")
+    shut_down(server)
 
-    server.terminate()
-    assert server.wait(30) == 0
-
-    server = start("pipelined")
-    commit_before_a_replay(Client())
-finally:
-    server.kill()
+with serving("pipelined"):
+    commit_before_a_replay(TimedClient())

@@ -1,51 +1,20 @@
 #!/usr/bin/env python3
 """Runs the built server out of memory and of connections. It has to refuse, and lose no session.
 
-The test runner sets PROGRAM and PORT. An argument sets how many random requests a client sends.
+An argument sets how many random requests a client sends.
 """
-import contextlib
-import os
 import random
-import socket
-import subprocess
 import sys
 from concurrent.futures import ThreadPoolExecutor
 
-PROGRAM, PORT = os.environ["PROGRAM"], int(os.environ["PORT"])
+from harness import (
+    FULL_AXIS, Client, add_all_points, commit_full_size_tables, commit_large_setup, points_at, serving, shut_down,
+)
+
 MEMORY = "64M"
 CONNECTIONS = 4  # Half of the memory is for connections, at 8 MiB each.
 TABLES = 500  # These take about a seventh of the memory.
 REQUESTS = int(sys.argv[1]) if len(sys.argv) > 1 else 200
-
-
-class Client:
-    def __init__(self):
-        self.stream = socket.create_connection(("127.0.0.1", PORT), timeout=60).makefile("rw")
-
-    def receive(self):
-        """Returns a reply's first line, and skips the rest of a list."""
-        line = self.stream.readline().strip()
-        if line.startswith("LIST "):
-            for _ in range(int(line[5:])):
-                self.stream.readline()
-        return line
-
-    def send(self, *words):
-        self.stream.write(" ".join(map(str, words)) + "\n")
-        self.stream.flush()
-
-    def ask(self, *words):
-        self.send(*words)
-        return self.receive()
-
-    def expect(self, reply, *words):
-        found = self.ask(*words)
-        assert found == reply, f"{words[:4]} gave {found}"
-
-    def carry_out(self, *requests):
-        for request in requests:
-            found = self.ask(request)
-            assert found.startswith(("OK", "LIST")), f"{request} gave {found}"
 
 
 def ask_all(clients, request):
@@ -53,30 +22,6 @@ def ask_all(clients, request):
     for client in clients:
         client.send(request)
     return [client.receive() for client in clients]
-
-
-@contextlib.contextmanager
-def serving(folder, memory=MEMORY):
-    """Runs the server, and kills it afterward."""
-    server = subprocess.Popen(
-        [PROGRAM, "--port", str(PORT), "--data", folder],
-        stdout=subprocess.PIPE,
-        env={**os.environ, "STET_MEMORY": memory},
-    )
-    try:
-        assert server.stdout.readline().startswith(b"listening on")
-        yield server
-    finally:
-        server.kill()
-        server.wait()
-
-
-def commit_first_table(client):
-    client.expect("OK 0", "BEGIN")
-    client.expect("OK", "AXIS rpm speed", *range(0, 640, 10))
-    client.expect("OK", "AXIS map load", *range(0, 640, 10))
-    client.expect("OK", "TABLE spark rpm map 1")
-    client.expect("OK 1", "COMMIT")
 
 
 def add_tables(client, count, value=2_000_000_000):
@@ -89,14 +34,9 @@ def add_tables(client, count, value=2_000_000_000):
     return count
 
 
-def add_all_points(client):
-    for load in range(20):
-        client.expect(f"OK {5000 * (load + 1)}", "POINTS", *(f"{speed} {load}" for speed in range(5000)))
-
-
-with serving("refusals"):
+with serving("refusals", MEMORY):
     small, large, hog, last_hog = clients = [Client() for _ in range(CONNECTIONS)]
-    commit_first_table(small)
+    commit_full_size_tables(small, ["spark"])
     for client in clients:
         client.expect("OK 1", "LOOKUP spark 0 0")
     assert Client().receive() == "BYE full"
@@ -130,20 +70,18 @@ with serving("refusals"):
     small.expect("OK 2", "COMMIT")
     large.expect("OK 3", "COMMIT")
 
-with serving("refusals") as server:
+with serving("refusals", MEMORY) as server:
     reader = Client()
     reader.expect("OK 2000000000", "LOOKUP spark 0 0")
     reader.expect("OK 5", "LOOKUP t0 0 0")
     reader.expect("OK 3", "BEGIN")
     reader.expect(f"OK {TABLES + 1}", "MOVE rpm 10 11")
-
-    server.terminate()
-    assert server.wait(30) == 0
+    shut_down(server)
 
 # This has memory for four versions of the calibration, and fewer still while one is being saved.
 with serving("idle", "128M"):
     editor, *readers = [Client() for _ in range(6)]
-    commit_first_table(editor)
+    commit_full_size_tables(editor, ["spark"])
     assert add_tables(editor, 999, value=1) == 999
     editor.expect("OK 2", "COMMIT")
 
@@ -164,9 +102,9 @@ with serving("idle", "128M"):
     assert set(ask_all(readers, "ABORT")) == {"OK"}
 
 # A reshape needs room for its result, which here is ten times the size of the old tables.
-with serving("growth"):
+with serving("growth", MEMORY):
     first, *_ = clients = [Client() for _ in range(CONNECTIONS)]
-    commit_first_table(first)
+    commit_full_size_tables(first, ["spark"])
     assert add_tables(first, 999, value=1) == 999
     first.carry_out("RESPACE map 0 1", "COMMIT")
     for request in ["INSERT map", "RESPACE map 0 1"]:
@@ -185,16 +123,16 @@ with serving("growth"):
         assert set(ask_all(clients, "ABORT")) == {"OK"}
 
 # A revert onto an edited axis copies its table, so it needs room.
-with serving("reverts"):
+with serving("reverts", MEMORY):
     first, *_ = clients = [Client() for _ in range(CONNECTIONS)]
-    commit_first_table(first)
+    commit_full_size_tables(first, ["spark"])
     assert add_tables(first, 999, value=1) == 999
     first.expect("OK 2", "COMMIT")
     replies = set()
     for client in clients:
         client.carry_out("BEGIN", "SET spark * * 7", "RESPACE map 0 1", "AXIS small load 0 1")
         client.carry_out("REGRID spark rpm small", *(f"REGRID t{i} rpm small" for i in range(999)))
-        client.expect("OK 0", "RESPACE map", *range(0, 640, 10))
+        client.expect("OK 0", "RESPACE map", FULL_AXIS)
     for client in clients:
         for i in range(999):
             replies.add(reply := client.ask(f"REVERT t{i}"))
@@ -206,7 +144,7 @@ with serving("reverts"):
 def fill_every_connection(connections, axes):
     """Each client holds axes, and as much as it can of limits, points, a report and tables."""
     first, *_ = clients = [Client() for _ in range(connections)]
-    commit_first_table(first)
+    commit_full_size_tables(first, ["spark"])
     add_tables(first, 32)
     first.carry_out(*(f"AXIS {i:064} load {' '.join(map(str, range(64)))}" for i in range(axes - 2)))
     first.carry_out(*(f"LIMIT t{a} t{b} 0" for a in range(32) for b in range(32) if a != b))
@@ -238,25 +176,18 @@ def fill_every_connection(connections, axes):
                 client.expect("LIST 1000", "PAGE 0 1000")
 
 
-with serving("few_axes"):
+with serving("few_axes", MEMORY):
     fill_every_connection(CONNECTIONS, axes=10)
 
 with serving("all_axes", "256M"):  # NOTES.md asks for this much if every quota may be full.
     fill_every_connection(16, axes=1000)
 
 
-def commit_large_setup(client, *more):
-    points = " ".join(map(str, range(0, 640, 10)))
-    client.carry_out("BEGIN", f"AXIS rpm speed {points}", f"AXIS map load {points}")
-    client.carry_out(*(f"TABLE t{i} rpm map 1" for i in range(1000)), *more)
-    client.expect("OK 1", "COMMIT")
-
-
 def offer_points(client, loads):
     """Sends 5,000 points for each load, and returns the number that there was memory for."""
     count = 0
     for load in range(loads):
-        reply = client.ask("POINTS", *(f"{speed} {load}" for speed in range(5000)))
+        reply = client.ask(points_at(load))
         assert reply in (f"OK {count + 5000}", "ERR full"), f"load {load} gave {reply}"
         count += 0 if reply == "ERR full" else 5000
     return count
@@ -271,7 +202,7 @@ def edit_tables(count):
 
 
 # Adding points takes far more memory for a moment than they need afterward.
-with serving("new_points"):
+with serving("new_points", MEMORY):
     first = Client()
     commit_large_setup(first)
     first.carry_out("BEGIN", "SET t0 * * 7")
@@ -280,7 +211,7 @@ with serving("new_points"):
     first.expect("OK 7", "LOOKUP t0 0 0")
 
 # So does a long line, even if it adds nothing.
-with serving("repeated_points"):
+with serving("repeated_points", MEMORY):
     first = Client()
     commit_large_setup(first)
     first.carry_out("BEGIN", "SET t0 * * 7")
@@ -297,7 +228,7 @@ with serving("points_at_full_quotas", "256M"):
     first = Client()
     commit_large_setup(
         first,
-        *(f"AXIS a{i} load {' '.join(map(str, range(0, 640, 10)))}" for i in range(998)),
+        *(f"AXIS a{i} load {FULL_AXIS}" for i in range(998)),
         *(f"LIMIT t{i} t{(i + 1) % 1000} 0" for i in range(1000)),
     )
     clients = [first] + [Client() for _ in range(15)]
@@ -321,7 +252,6 @@ def draw_request(rng):
     """Returns any command but ABORT, at about its largest."""
     number = rng.randrange(1000)
     part, following, load = name(number), name(number + 1), rng.randrange(20)
-    points = "POINTS " + " ".join(f"{speed} {load}" for speed in range(5000))
     return rng.choice([
         "AXES", "TABLES", f"SHOW {part}", f"RULES {part}", "BEGIN", "CHECK", "DRIFT", "PAGE 0 1000",
         f"AXIS {part} load {WIDEST_POINTS}",
@@ -342,7 +272,7 @@ def draw_request(rng):
         f"DROP TABLE {part}",
         f"DROP AXIS {part}",
         f"REVERT {part}",
-        *[points] * 6,
+        *[points_at(load)] * 6,
         "POINTS" + " 0 0" * 16_000,
         "REPLAY" + " t" * 32_000,
         "DRIFT" + " t" * 32_000,
@@ -411,7 +341,7 @@ for memory, connections in [(MEMORY, CONNECTIONS), ("256M", 16)]:
 # A commit that there's no room to save mustn't use up what the others need to read a long line.
 with serving("large_commit", "128M"):
     first, *_ = clients = [Client() for _ in range(4)]
-    commit_first_table(first)
+    commit_full_size_tables(first, ["spark"])
     assert add_tables(first, 999) == 999
     first.expect("OK 2", "COMMIT")
     assert set(ask_all(clients, "BEGIN")) == {"OK 2"}
@@ -424,5 +354,5 @@ with serving("large_commit", "128M"):
             other.expect("OK 1", "LOOKUP spark 0 0")
             assert other.ask("POINTS" + " 0 0" * 16_000) in ("OK 1", "ERR full")
             other.expect("OK 1", "LOOKUP spark 0 0")
-            other.stream.close()
+            other.close()
         assert commits.result() == {"ERR unsaved"}, commits.result()
