@@ -62,7 +62,12 @@ pub data Fraction { numerator: i128, denominator: i128 }
 // Returns the second grid's interpolation minus the first's, where two of their grid lines cross.
 // The lines cut the plane into rectangles. In each one the difference is bilinear, so it's highest
 // and lowest at corners, and a search needs to look nowhere else.
-pub fn difference_at(first: Grid, second: Grid, column: GridLine, row: GridLine) -> Fraction {
+pub inline fn difference_at(
+  first: Grid,
+  second: Grid,
+  column: GridLine,
+  row: GridLine,
+) -> Fraction {
   proved require column.is_on(first.speeds, second.speeds), row.is_on(first.loads, second.loads)
 
   first_area = i128(column.on_first.width * row.on_first.width)
@@ -79,7 +84,10 @@ pub fn Fraction.round_away_from_zero(self) -> Int {
   claim result == away_from_zero(@numerator, @denominator)
 
   if @numerator == 0 { return 0 }  // This is common, and saves a slow division.
-  size = Int.of(@numerator.abs().div_round(@denominator, :ceiling) else never)
+
+  // `/` rounds down, so adding just under one denominator makes it round up. `div_round` would do
+  // that too, but it slows DRIFT by nearly a half.
+  size = Int.of((@numerator.abs() + @denominator - 1) / @denominator)
     else panic("two cells and a margin add up to less than 2^33")
   if @numerator < 0 { -size } else { size }
 }

@@ -56,11 +56,11 @@ table Command | word: Str | is_quick: Bool {
   page        | "PAGE"    | false
 }
 
+const commands_by_word: Map<List<u8>, Command> =
+  Map.of(Command.all, command => (copy command.word.bytes, command))
+
 // Returns the command that a line's first word names.
-fn find_command(line: [u8]) -> Command? {
-  word = try line.words().first()
-  Command.all.first_where(command => command.word.bytes == word)
-}
+fn find_command(line: [u8]) -> Command? { commands_by_word.get(try line.words().first()) }
 
 pub fn is_quick(line: [u8]) -> Bool { find_command(line) is some(command) and command.is_quick }
 
